@@ -1,0 +1,114 @@
+// The rule table, and the histories that it makes from a row of cells.
+import arrays
+
+// The symbol is how a cell is written in a level or a test.
+pub table Color | symbol: Char {
+  empty         | '.'
+  gold          | 'G'
+  blue          | 'B'
+}
+
+pub type Row = List<Color>
+
+// One entry of the table, named by the three cells that it applies to.
+pub data Entry { left: Color, own: Color, right: Color }
+
+const entry_count = 27
+
+type Slot = Int where 0 <= it < entry_count
+
+fn Entry.slot(self) -> Slot { 9 * Int(@own) + 3 * Int(@left) + Int(@right) }
+
+// The next color for every entry.
+pub type Rule { colors: [Color; entry_count] }
+
+// The rule under which nothing changes.
+pub fn Rule.still() -> Rule {
+  claim every entry: Entry { result.color(entry) == entry.own }
+
+  Rule { colors: arrays.filled_by(slot => Color.all[slot / 9]) }
+}
+
+pub fn Rule.color(self, entry: Entry) -> Color { @colors[entry.slot()] }
+
+// Returns this rule with one entry changed.
+pub fn Rule.changed(self, entry: Entry, color: Color) -> Rule {
+  claim result.color(entry) == color
+  claim every other: Entry { other == entry or result.color(other) == @color(other) }
+
+  var colors = @colors
+  colors[entry.slot()] = color
+  Rule { colors }
+}
+
+// What the game means by a history: the color of one cell after some steps. It's empty beyond the
+// ends of the row.
+pub spec fn color_after(rule: Rule, start: [Color], steps: Int, column: Int) -> Color {
+  if column < 0 or column >= start.size { return :empty }
+  if steps <= 0 { return start[column] }
+  rule.color(Entry {
+    left: color_after(rule, start, steps - 1, column - 1),
+    own: color_after(rule, start, steps - 1, column),
+    right: color_after(rule, start, steps - 1, column + 1),
+  })
+}
+
+pub spec fn is_row_after(row: [Color], rule: Rule, start: [Color], steps: Int) -> Bool {
+  row.size == start.size
+    and every column in 0..row.size { row[column] == color_after(rule, start, steps, column) }
+}
+
+// Returns the entry that decides the cell below this one.
+pub fn entry_at(row: [Color], column: Size) -> Entry {
+  require column < row.size
+
+  Entry {
+    left: if column > 0 { row[column - 1] } else { :empty },
+    own: row[column],
+    right: if column + 1 < row.size { row[column + 1] } else { :empty },
+  }
+}
+
+fn Rule.next_row(self, row: [Color]) -> Row {
+  claim result.size == row.size
+  claim every column in 0..row.size { result[column] == @color(entry_at(row, column)) }
+
+  List.filled_by(row.size, column => @color(entry_at(row, column)))
+}
+
+// Returns the starting row, and then the row after each step.
+pub fn Rule.history(self, start: [Color], steps: Size) -> List<Row> {
+  claim result.size == steps + 1
+  claim every step in 0..=steps { is_row_after(result[step], self, start, step) }
+
+  var rows: List<Row> = [copy start]
+  for done in 0..steps {
+    invariant rows.size == done + 1
+    invariant every step in 0..=done { is_row_after(rows[step], self, start, step) }
+
+    rows.push(@next_row(rows[done]))
+  }
+
+  rows
+}
+
+// Reads a row such as "..GB". It's for text in the program's source, so a mistake is a panic.
+pub fn parse_row(text: Str) -> Row {
+  text.char_list().map(symbol => {
+    Color.all.first_where(color => color.symbol == symbol) else panic("{symbol} isn't a color")
+  })
+}
+
+// Returns this rule with changes such as "G..>G .GG>.", each an entry and then its new color.
+pub fn Rule.with_changes(self, changes: Str) -> Rule {
+  var rule = self
+  for change in changes.words() {
+    [left, own, right, color] = parse_row(change.replace(">", "")) else {
+      panic("{change} isn't a change")
+    }
+
+    rule = rule.changed(Entry { left, own, right }, color)
+  }
+
+  rule
+}
