@@ -19,6 +19,28 @@ type Slot = Int where 0 <= it < entry_count
 
 fn Entry.slot(self) -> Slot { 9 * Int(@own) + 3 * Int(@left) + Int(@right) }
 
+const all_entries: [Entry; entry_count] = arrays.filled_by(slot => Entry {
+  left: Color.all[slot / 3 % 3],
+  own: Color.all[slot / 9],
+  right: Color.all[slot % 3],
+})
+
+// The colors that a level uses.
+pub table Palette | size: Size {
+  two_colors      | 2
+  three_colors    | 3
+}
+
+pub fn Palette.has(self, color: Color) -> Bool { Int(color) < @size }
+
+// The color after this one, going round the palette.
+pub fn Palette.next(self, color: Color) -> Color { Color.all[(Int(color) + 1) % @size] }
+
+// The entries for these colors, grouped by the cell's own color.
+pub fn Palette.entries(self) -> List<Entry> {
+  all_entries.filter(entry => @has(entry.left) and @has(entry.own) and @has(entry.right))
+}
+
 // The next color for every entry.
 pub type Rule { colors: [Color; entry_count] }
 
@@ -39,6 +61,11 @@ pub fn Rule.changed(self, entry: Entry, color: Color) -> Rule {
   var colors = @colors
   colors[entry.slot()] = color
   Rule { colors }
+}
+
+// Returns the number of entries in which the two rules differ.
+pub fn Rule.distance(self, other: Rule) -> Size {
+  all_entries.count(entry => @color(entry) != other.color(entry))
 }
 
 // What the game means by a history: the color of one cell after some steps. It's empty beyond the

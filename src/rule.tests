@@ -30,3 +30,16 @@ test "Rule 30 draws its well-known pattern" {
   expect drawn(rule, "....G....", 4)
     == ["....G....", "...GGG...", "..GG..G..", ".GG.GGGG.", "GG..G...G"]
 }
+
+test "a palette has each of its entries once" {
+  expect Palette.two_colors.entries().size == 8
+  expect Set.of(Palette.two_colors.entries()).size == 8
+  expect Set.of(Palette.three_colors.entries()).size == 27
+}
+
+test "the distance counts each entry that differs, once" (entry: Entry) {
+  still = Rule.still()
+  expect still.distance(still) == 0
+  expect still.changed(entry, Palette.three_colors.next(entry.own)).distance(still) == 1
+  expect still.with_changes("G..>G G..>B ..G>G ...>.").distance(still) == 2
+}

@@ -1,0 +1,45 @@
+fn titled(title: Str) -> Level {
+  all.first_where(found => found.title == title) else panic("there's no such level")
+}
+
+test "every level has several examples, and none is met at the start" {
+  puzzle = all[each(0..all.size)]
+  expect puzzle.examples.size >= 3
+  expect not puzzle.examples.any(shown => shown.is_met(puzzle.starting_rule))
+}
+
+test "a level's rows and rules keep to its palette" {
+  puzzle = all[each(0..all.size)]
+  entries = puzzle.palette.entries()
+  for shown in puzzle.examples {
+    expect (shown.start + shown.target).all(color => puzzle.palette.has(color))
+  }
+
+  for entry in entries {
+    expect puzzle.palette.has(puzzle.starting_rule.color(entry))
+    expect puzzle.palette.has(puzzle.solution.color(entry))
+  }
+
+  // The solution changes only entries that the player can see.
+  expect puzzle.solution.distance(puzzle.starting_rule)
+    == entries.count(entry => puzzle.solution.color(entry) != puzzle.starting_rule.color(entry))
+}
+
+test "a table that isn't the known solution wins too" {
+  sorting = titled("Sort the colors")
+  other = still_except(".BB>G BBG>G BGG>B GG.>B GBG>G BGB>B")
+  expect other != sorting.solution and level.meets_all(sorting.examples, other)
+}
+
+test "meeting some of the targets isn't enough" {
+  triangles = titled("Triangles")
+  close = still_except("G..>G ..G>G .G.>.")
+  expect triangles.examples.map(shown => shown.is_met(close)) == [true, false, true]
+  expect not level.meets_all(triangles.examples, close)
+}
+
+test "passing through the target on the way isn't enough" {
+  moving = still_except("G..>G .G.>.")
+  expect example("G...", 1, ".G..").is_met(moving)
+  expect not example("G...", 2, ".G..").is_met(moving)
+}
