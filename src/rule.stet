@@ -68,6 +68,22 @@ pub fn Rule.distance(self, other: Rule) -> Size {
   all_entries.count(entry => @color(entry) != other.color(entry))
 }
 
+// Changing one entry changes the distance by that entry alone.
+pub proof fn distance_after_change(rule: Rule, entry: Entry, color: Color, other: Rule) {
+  claim rule.changed(entry, color).distance(other) - Int(color != other.color(entry))
+    == rule.distance(other) - Int(rule.color(entry) != other.color(entry))
+
+  spec next = rule.changed(entry, color)
+  prove every slot in 0..entry_count { all_entries[slot].slot() == slot }
+  prove all_entries[entry.slot()] == entry
+  count_differs_at(
+    all_entries,
+    entry.slot(),
+    each => next.color(each) != other.color(each),
+    each => rule.color(each) != other.color(each),
+  )
+}
+
 // What the game means by a history: the color of one cell after some steps. It's empty beyond the
 // ends of the row.
 pub spec fn color_after(rule: Rule, start: [Color], steps: Int, column: Int) -> Color {

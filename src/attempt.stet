@@ -1,0 +1,67 @@
+// The player's table for one level, and the edits that led to it.
+import ./level { Level }
+import ./rule { Color, Entry, Rule }
+
+pub type Attempt { pub readonly level: Level, pub readonly rule: Rule, earlier: List<Rule> = [] }
+  // Nothing takes the player over the allowance, and that includes undoing.
+  claim @rule.distance(@level.starting_rule) <= @level.allowance
+  claim every past in @earlier { past.distance(@level.starting_rule) <= @level.allowance }
+
+pub fn Attempt.new(take played: Level) -> Attempt {
+  claim result.rule == played.starting_rule
+
+  Attempt { rule: played.starting_rule, level: played }
+}
+
+pub fn Attempt.is_edited(self, entry: Entry) -> Bool {
+  @rule.color(entry) != @level.starting_rule.color(entry)
+}
+
+pub fn Attempt.edits_used(self) -> Size { @rule.distance(@level.starting_rule) }
+
+pub fn Attempt.is_won(self) -> Bool {
+  claim result == every example in @level.examples {
+    rule.is_row_after(example.target, @rule, example.start, example.steps)
+  }
+
+  level.meets_all(@level.examples, @rule)
+}
+
+// Changes one entry. Returns false if that would take more edits than the allowance.
+pub fn Attempt.set(edit self, entry: Entry, color: Color) -> Bool {
+  claim @rule == if result { (old @rule).changed(entry, color) } else { old @rule }
+  claim @level == old @level
+
+  // The player is never stuck: an edit can always be taken back or given another color, and the
+  // whole allowance can be used.
+  claim if color == @level.starting_rule.color(entry) { result }
+  claim if (old self).is_edited(entry) { result }
+  claim if (old self).edits_used() < @level.allowance { result }
+
+  proof rule.distance_after_change(@rule, entry, color, @level.starting_rule)
+  next = @rule.changed(entry, color)
+  if next.distance(@level.starting_rule) > @level.allowance { return false }
+  @move_to(next)
+  true
+}
+
+// Goes back to the starting table, in one step that can be undone.
+pub fn Attempt.reset(edit self) {
+  claim @rule == @level.starting_rule
+
+  @move_to(@level.starting_rule)
+}
+
+// Returns false if there's nothing to undo.
+pub fn Attempt.undo(edit self) -> Bool {
+  @rule = @earlier.pop() else return false
+  true
+}
+
+fn Attempt.move_to(edit self, next: Rule) {
+  proved require next.distance(@level.starting_rule) <= @level.allowance
+
+  if next == @rule { return }
+  @earlier.push(@rule)
+  @rule = next
+}
