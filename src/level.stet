@@ -1,5 +1,5 @@
 // What a level is, and what it takes to win one.
-import ./rule { Palette, Row, Rule }
+import ./rule { Entry, Palette, Row, Rule }
 
 // A row, and the ending that it has to have after some steps.
 pub data Example { start: Row, steps: Size, target: Row }
@@ -11,6 +11,29 @@ pub fn Example.is_met(self, tried: Rule) -> Bool {
   claim result == rule.is_row_after(@target, tried, @start, @steps)
 
   @history(tried)[@steps] == @target
+}
+
+// Returns where the ending differs from the target.
+pub fn Example.wrong_columns(self, tried: Rule) -> List<Size> {
+  claim every column in result { column < @start.size }
+
+  var wrong = List<Size>()
+  for column, color in @history(tried)[@steps] {
+    if color != @target[column] { wrong.push(column) }
+  }
+
+  wrong
+}
+
+// Returns the entry that produced a cell of the history. The starting row is given, so it has none.
+pub fn Example.cause(self, tried: Rule, step: Size, column: Size) -> Entry? {
+  require step <= @steps, column < @start.size
+
+  claim (result is none) == (step == 0)
+  claim if result is some(entry) { rule.is_cause(entry, tried, @start, step, column) }
+
+  if step == 0 { return none }
+  rule.entry_at(@history(tried)[step - 1], column)
 }
 
 pub fn meets_all(examples: [Example], tried: Rule) -> Bool {
@@ -35,6 +58,7 @@ pub data Level {
   allowance: Size,
   examples: List<Example>,
 }
-  where solution.distance(starting_rule) <= allowance
+  where examples.size > 0
+    and solution.distance(starting_rule) <= allowance
     and meets_all(examples, solution)
     and not meets_all(examples, starting_rule)

@@ -101,6 +101,14 @@ pub spec fn is_row_after(row: [Color], rule: Rule, start: [Color], steps: Int) -
     and every column in 0..row.size { row[column] == color_after(rule, start, steps, column) }
 }
 
+// The entry names the three cells above this one, and gives the color that this one has.
+pub spec fn is_cause(entry: Entry, rule: Rule, start: [Color], step: Int, column: Int) -> Bool {
+  entry.left == color_after(rule, start, step - 1, column - 1)
+    and entry.own == color_after(rule, start, step - 1, column)
+    and entry.right == color_after(rule, start, step - 1, column + 1)
+    and rule.color(entry) == color_after(rule, start, step, column)
+}
+
 // Returns the entry that decides the cell below this one.
 pub fn entry_at(row: [Color], column: Size) -> Entry {
   require column < row.size

@@ -1,0 +1,74 @@
+import ./levels
+
+const speck = Entry { left: :empty, own: :gold, right: :empty }
+
+fn after(title: Str, commands: [Command]) -> Puzzle {
+  played = levels.all.first_where(found => found.title == title) else panic("there's no such level")
+  var puzzle = Puzzle.new(played)
+  for command in commands { puzzle.apply(command) }
+  puzzle
+}
+
+fn cell(example: Size, step: Size, column: Size) -> Command {
+  :select_cell(Spot { example, step, column })
+}
+
+test "selecting a cell jumps to its entry, and changing that can win" {
+  expect after("Dust", [:switch_side]).selected_entry() == speck
+  expect after("Dust", [cell(2, 3, 0)]).selected_entry() == speck
+  expect after("Dust", [cell(0, 1, 1)]).selected_entry()
+    == Entry { left: :empty, own: :empty, right: :gold }
+  expect after("Dust", [:switch_side, :change]).attempt.is_won()
+}
+
+test "a second change goes to the same entry, though another now produces the cell" {
+  puzzle = after("Dust", [cell(0, 3, 2), :change, :change])
+  expect puzzle.selected_entry() == speck and puzzle.attempt.edits_used() == 0
+  expect puzzle.was_won and not puzzle.attempt.is_won()
+}
+
+test "a starting cell has no entry to change" {
+  puzzle = after("Dust", [cell(0, 0, 2), :change])
+  expect puzzle.selected_entry() is none and puzzle.attempt.edits_used() == 0
+  expect puzzle.notice == :start_is_given
+}
+
+test "a refusal is explained until the next command" {
+  expect after("Dust", [:change, :move(:down), :change]).notice == :no_edits_left
+  expect after("Dust", [:change, :move(:down), :change, :move(:up)]).notice is none
+  expect after("Dust", [:undo]).notice == :nothing_to_undo
+}
+
+test "with three colors, a change goes round all of them" {
+  expect after("Meet halfway", [:select_entry(speck), :change]).attempt.rule.color(speck) == :blue
+  expect after("Meet halfway", [:change, :change]).attempt.edits_used() == 1
+  expect after("Meet halfway", [:change, :change, :change]).attempt.edits_used() == 0
+  expect after("Meet halfway", [:change, :put_back]).attempt.edits_used() == 0
+}
+
+test "the arrows cross between the table and histories of different sizes" {
+  expect after("Seashell", [:move(:right)]).side == :histories
+  expect after("Seashell", [:move(:right), :move(:left)]).side == :rule_table
+  expect after("Seashell", [cell(2, 12, 0), :move(:left)]).spot
+    == Spot { example: 1, step: 2, column: 6 }
+  expect after("Seashell", [cell(0, 1, 5), :move(:right)]).spot
+    == Spot { example: 1, step: 1, column: 0 }
+  expect after("Seashell", [cell(2, 12, 16), :move(:right), :move(:down)]).spot
+    == Spot { example: 2, step: 12, column: 16 }
+}
+
+test "the arrows reach every entry, and stop at the top and the bottom" {
+  played = levels.all[each(0, 7)]
+  var puzzle = Puzzle.new(played), seen = Set<Entry?>()
+  for _ in 0..entry_grid.column_count(played.palette) {
+    for _ in 0..10 { puzzle.apply(:move(:up)) }
+    for _ in 0..10 {
+      seen.add(puzzle.selected_entry())
+      puzzle.apply(:move(:down))
+    }
+
+    puzzle.apply(:move(:right))
+  }
+
+  expect seen.size == played.palette.entries().size and puzzle.side == :histories
+}
