@@ -1,0 +1,46 @@
+// Where things are on the stage, which is a fixed area in the middle of the terminal.
+import ./entry_grid
+import ./level { Level }
+import ./puzzle { Spot }
+import ./rule { Entry, Palette }
+
+pub const columns = 80
+pub const rows = 24
+
+pub const task_row = 1
+pub const heading_row = 4
+pub const status_row = 22
+pub const keys_row = 23
+
+// Two characters side by side are about square.
+pub const cell_width = 2
+
+// An entry is three cells, an arrow and a result, with room on each side for a box around them.
+pub const entry_width = 11
+pub const arrow_offset = 7
+pub const result_offset = 8
+
+const history_gap = 2
+
+pub fn table_width(palette: Palette) -> Int { entry_grid.column_count(palette) * entry_width }
+
+// Returns the column and row of the entry's left edge. There's a free row above and below it.
+pub fn entry_position(palette: Palette, entry: Entry) -> (Int, Int) {
+  (column, row) = entry_grid.position(palette, entry)
+  top = match palette {
+    :two_colors => heading_row + 2
+    :three_colors => heading_row
+  }
+
+  (column * entry_width, top + 2 * row)
+}
+
+// Returns the column and row of a cell. The histories end at the stage's right edge.
+pub fn cell_position(played: Level, spot: Spot) -> (Int, Int) {
+  from_here = played.examples[spot.example..]
+  width = from_here.sum(example => example.start.size * cell_width + history_gap) - history_gap
+  (columns - width + spot.column * cell_width, heading_row + 1 + spot.step)
+}
+
+// An example's target is drawn where this step would be, with a row of marks above it.
+pub fn target_step(played: Level, example: Size) -> Size { played.examples[example].steps + 2 }

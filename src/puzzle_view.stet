@@ -1,0 +1,127 @@
+// Draws a level: its task, the table, and the histories beside it.
+import extra/tui { Frame, Run }
+import ./layout
+import ./paint
+import ./puzzle { Notice, Puzzle, Spot }
+import ./table_view
+import ./rule
+
+pub fn draw(edit frame: Frame, shown: Puzzle, number: Int) {
+  attempt = shown.attempt
+  played = attempt.level
+  draw_header(edit frame, shown, number)
+  table_view.draw(edit frame, played.palette, attempt.rule, played.starting_rule)
+  if shown.selected_entry() is some(entry) {
+    table_view.draw_box(edit frame, played.palette, entry, paint.strong)
+  }
+
+  for example in 0..played.examples.size {
+    draw_history(edit frame, shown, example)
+    draw_target(edit frame, shown, example)
+  }
+
+  draw_status(edit frame, shown)
+  paint.key_help(edit frame, [
+    ("←↑↓→", "move"),
+    ("Space", "change"),
+    ("Tab", if shown.side == :rule_table { "cells" } else { "table" }),
+    ("u", "undo"),
+    ("r", "reset"),
+    ("n", "next"),
+    ("q", "quit"),
+  ])
+}
+
+fn draw_header(edit frame: Frame, shown: Puzzle, number: Int) {
+  played = shown.attempt.level
+  frame.put(1, 0, "Level {number}: {played.title}", paint.strong)
+
+  edits = "Edits used: {shown.attempt.edits_used()} of {played.allowance}"
+  edits_style = if shown.notice == :no_edits_left { paint.bad } else { paint.strong }
+  frame.put(layout.columns - edits.size, 0, edits, edits_style)
+
+  message: List<Run> = if shown.attempt.is_won() {
+    [Run { text: "Solved! ", style: paint.good }, Run { text: played.lesson, style: paint.plain }]
+  } else {
+    [Run { text: played.task, style: paint.plain }]
+  }
+
+  paint.paragraph(edit frame, layout.task_row, message)
+}
+
+fn draw_history(edit frame: Frame, shown: Puzzle, example: Size) {
+  played = shown.attempt.level
+  (left, _) = layout.cell_position(played, Spot { example, step: 0, column: 0 })
+  frame.put(left, layout.heading_row, "start", paint.faint)
+
+  selected = shown.selected_entry()
+  rows = played.examples[example].history(shown.attempt.rule)
+  for step, cells in rows {
+    for column, color in cells {
+      spot = Spot { example, step, column }
+      is_from_selected = step > 0 and selected == rule.entry_at(rows[step - 1], column)
+      mark = cursor_mark(shown, spot) else if is_from_selected { "•" } else { "" }
+      (x, y) = layout.cell_position(played, spot)
+      paint.cell(edit frame, x, y, color, mark)
+    }
+  }
+}
+
+// Marks the selected cell, and the three cells above it that its entry looked at.
+fn cursor_mark(shown: Puzzle, spot: Spot) -> Text? {
+  cursor = shown.spot
+  if shown.side != :histories or spot.example != cursor.example { return none }
+  match (spot.step - cursor.step, spot.column - cursor.column) {
+    (0, 0) => "[]"
+    (-1, -1) => "↘"
+    (-1, 0) => "↓"
+    (-1, 1) => "↙"
+    else => none
+  }
+}
+
+fn draw_target(edit frame: Frame, shown: Puzzle, example: Size) {
+  played = shown.attempt.level
+  wanted = played.examples[example]
+  step = layout.target_step(played, example)
+  (left, row) = layout.cell_position(played, Spot { example, step, column: 0 })
+  for column, color in wanted.target {
+    paint.cell(edit frame, left + column * layout.cell_width, row, color)
+  }
+
+  for column in wanted.wrong_columns(shown.attempt.rule) {
+    frame.put(left + column * layout.cell_width, row - 1, "✗", paint.bad)
+  }
+
+  if wanted.is_met(shown.attempt.rule) {
+    frame.put(left, row + 1, "goal met ✓", paint.good)
+  } else {
+    frame.put(left, row + 1, "goal", paint.faint)
+  }
+}
+
+table notice_text(notice: Notice) -> Str {
+  :no_edits_left   => "No edits left. Put a starred entry back with Backspace, or undo with u."
+  :start_is_given  => "The starting row can't be changed. Select a cell below it."
+  :nothing_to_undo => "There's nothing to undo."
+}
+
+fn draw_status(edit frame: Frame, shown: Puzzle) {
+  if shown.notice is some(notice) {
+    return paint.status(edit frame, notice_text(notice), paint.bad)
+  }
+
+  entry = shown.selected_entry() else return paint.status(
+    edit frame,
+    "The starting row is given, so no entry made it.",
+    paint.plain,
+  )
+
+  words = table_view.describe(shown.attempt.rule, entry)
+  text = match shown.side {
+    :rule_table => "This entry: {words}. It made each • cell."
+    :histories => "Made by the boxed entry: {words}."
+  }
+
+  paint.status(edit frame, text, paint.plain)
+}
