@@ -44,3 +44,35 @@ pub fn cell_position(played: Level, spot: Spot) -> (Int, Int) {
 
 // An example's target is drawn where this step would be, with a row of marks above it.
 pub fn target_step(played: Level, example: Size) -> Size { played.examples[example].steps + 2 }
+
+// Returns the entry that's drawn at this place.
+pub fn entry_at(palette: Palette, column: Int, row: Int) -> Entry? {
+  try palette.entries().first_where(entry => {
+    (left, top) = entry_position(palette, entry)
+    row == top and left <= column < left + entry_width
+  })
+}
+
+// Whether a column of the table holds the entries' results.
+pub fn is_result_column(column: Int) -> Bool {
+  result_offset <= column % entry_width < result_offset + cell_width
+}
+
+// Returns the cell that's drawn at this place. A target's cell, or the mark above it, stands for
+// the cell of the ending that it's compared with.
+pub fn spot_at(played: Level, column: Int, row: Int) -> Spot? {
+  for example, shown in played.examples {
+    (left, top) = cell_position(played, Spot { example, step: 0, column: 0 })
+    is_inside = left <= column < left + shown.start.size * cell_width
+      and top <= row <= top + target_step(played, example)
+    if is_inside {
+      return Spot {
+        example,
+        step: min(row - top, shown.steps),
+        column: (column - left) / cell_width,
+      }
+    }
+  }
+
+  none
+}

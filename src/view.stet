@@ -14,7 +14,7 @@ pub fn show(edit game: App) {
 
     left = (columns - layout.columns) / 2
     top = (rows - layout.rows) / 2
-    ui.on_event(event => controls.handle(edit game, event))
+    ui.on_event(event => controls.handle(edit game, event, (left, top)))
     ui.canvas((edit frame) => {
       frame = paint.blank((frame.columns, frame.rows))
       frame.put_frame(left, top, stage(game))

@@ -25,6 +25,11 @@ fn Player.press(edit self, keys: Str) -> Text {
   @look()
 }
 
+fn Player.click(edit self, column: Int, row: Int) -> Text {
+  @session.send_event(:mouse(tui.MouseEvent { act: :press(:left), column, row, mods: :plain }))
+  @look()
+}
+
 fn screen_after(keys: Str) -> Text {
   var player = Player.new()
   player.press(keys)
@@ -96,4 +101,40 @@ test "q quits at any size" {
   var player = Player.new(each((0, 0), (1, 1), (80, 24)))
   _ = player.press("q")
   expect player.session.has_quit()
+}
+
+test "a click selects a cell or an entry, and a click on a result changes it" {
+  // The stage's corner is at (10, 3).
+  var player = Player.new((100, 30))
+  expect player.click(31, 9).contains("boxed entry: gold between empty and empty stays gold")
+  expect player.click(12, 11).contains("This entry: empty between empty and gold stays empty")
+  expect player.click(0, 0).contains("Edits used: 0 of 1")
+  expect player.click(19, 17).contains("Solved!")
+}
+
+test "a click on a target selects the ending's cell above it" {
+  var player = Player.new()
+  _ = player.click(20, each(9, 10))
+  expect player.game.puzzle().side == :histories
+  expect player.game.puzzle().spot == Spot { example: 0, step: 3, column: 2 }
+}
+
+test "every cell and every entry is found where it's drawn" {
+  played = levels.all[each(0..levels.all.size)]
+  for entry in played.palette.entries() {
+    (x, y) = layout.entry_position(played.palette, entry)
+    expect layout.entry_at(played.palette, x + layout.result_offset, y) == entry
+    expect layout.is_result_column(x + layout.result_offset)
+  }
+
+  for example, shown in played.examples {
+    for step in 0..=shown.steps {
+      for column in 0..shown.start.size {
+        spot = Spot { example, step, column }
+        (x, y) = layout.cell_position(played, spot)
+        expect layout.spot_at(played, x, y) == spot and layout.spot_at(played, x + 1, y) == spot
+        expect layout.entry_at(played.palette, x, y) is none
+      }
+    }
+  }
 }
