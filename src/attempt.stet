@@ -27,6 +27,30 @@ pub fn Attempt.is_won(self) -> Bool {
   level.meets_all(@level.examples, @rule)
 }
 
+// Returns an entry that should have the color that the known solution gives it. The player's own
+// edits come first, since putting those right makes room in the allowance for the rest.
+pub fn Attempt.hint(self) -> Entry? {
+  claim (result is none) == @is_won()
+  claim if result is some(entry) {
+    @rule.color(entry) != @level.solution.color(entry)
+      and (@is_edited(entry) or @edits_used() < @level.allowance)
+  }
+
+  if @is_won() { return none }
+  wrong = @rule.differences(@level.solution)
+  if wrong.first_where(entry => @is_edited(entry)) is some(entry) { return entry }
+
+  // Every edit so far is one of the solution's, so there's room for another of those.
+  spec color = @level.solution.color(wrong[0])
+  proof rule.distance_after_change(@rule, wrong[0], color, @level.starting_rule)
+  proof rule.part_is_no_further(
+    @rule.changed(wrong[0], color),
+    @level.solution,
+    @level.starting_rule,
+  )
+  wrong[0]
+}
+
 // Changes one entry. Returns false if that would take more edits than the allowance.
 pub fn Attempt.set(edit self, entry: Entry, color: Color) -> Bool {
   claim @rule == if result { (old @rule).changed(entry, color) } else { old @rule }

@@ -51,6 +51,7 @@ fn puzzle_command(key: Key) -> Command? {
     :backspace | :delete => :put_back
     :char('u') => :undo
     :char('r') => :reset
+    :char('h') => :hint
     else => none
   }
 }

@@ -18,9 +18,10 @@ pub type Command =
   | put_back
   | undo
   | reset
+  | hint
 
 // What the player is told about their last command.
-pub type Notice = no_edits_left | start_is_given | nothing_to_undo
+pub type Notice = no_edits_left | start_is_given | nothing_to_undo | try_color(Color)
 
 pub type Puzzle {
   pub readonly attempt: Attempt,
@@ -86,6 +87,10 @@ pub fn Puzzle.apply(edit self, command: Command) {
     :put_back => @recolor((tried, entry) => tried.level.starting_rule.color(entry))
     :undo => if not @attempt.undo() { @notice = :nothing_to_undo }
     :reset => @attempt.reset()
+    :hint => if @attempt.hint() is some(entry) {
+      @select_entry(entry)
+      @notice = :try_color(@attempt.level.solution.color(entry))
+    }
   }
 
   if @attempt.is_won() { @was_won = true }

@@ -72,3 +72,36 @@ test "the arrows reach every entry, and stop at the top and the bottom" {
 
   expect seen.size == played.palette.entries().size and puzzle.side == :histories
 }
+
+type Stray = move(Direction) | switch_side | change | put_back | undo
+
+table stray_command(stray: Stray) -> Command {
+  :move(direction) => :move(direction)
+  :switch_side     => :switch_side
+  :change          => :change
+  :put_back        => :put_back
+  :undo            => :undo
+}
+
+test "after any play, following the hints wins" (level_choice: u8, strays: List<Stray>) {
+  played = levels.all[level_choice % levels.all.size]
+  var puzzle = Puzzle.new(played)
+  for stray in strays {
+    puzzle.apply(stray_command(stray))
+
+    // The selected entry is always one that's on the screen.
+    if puzzle.selected_entry() is some(entry) { expect played.palette.entries().has(entry) }
+  }
+
+  // Each hint mends one of the player's edits, or makes one of the solution's.
+  for _ in 0..2 * played.allowance {
+    puzzle.apply(:hint)
+    some(:try_color(color)) = puzzle.notice else break
+    entry = puzzle.selected_entry() else panic("a hint selects an entry")
+    for _ in 1..played.palette.size {
+      if puzzle.attempt.rule.color(entry) != color { puzzle.apply(:change) }
+    }
+  }
+
+  expect puzzle.attempt.is_won()
+}

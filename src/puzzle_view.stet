@@ -25,6 +25,7 @@ pub fn draw(edit frame: Frame, shown: Puzzle, number: Int) {
     ("←↑↓→", "move"),
     ("Space", "change"),
     ("Tab", if shown.side == :rule_table { "cells" } else { "table" }),
+    ("h", "hint"),
     ("u", "undo"),
     ("r", "reset"),
     ("n", "next"),
@@ -100,15 +101,19 @@ fn draw_target(edit frame: Frame, shown: Puzzle, example: Size) {
   }
 }
 
-table notice_text(notice: Notice) -> Str {
-  :no_edits_left   => "No edits left. Put a starred entry back with Backspace, or undo with u."
-  :start_is_given  => "The starting row can't be changed. Select a cell below it."
-  :nothing_to_undo => "There's nothing to undo."
+fn notice_text(notice: Notice) -> Text {
+  match notice {
+    :no_edits_left => "No edits left. Put a starred entry back with Backspace, or undo with u."
+    :start_is_given => "The starting row can't be changed. Select a cell below it."
+    :nothing_to_undo => "There's nothing to undo."
+    :try_color(color) => "Hint: in one solution, the boxed entry gives {color.name}."
+  }
 }
 
 fn draw_status(edit frame: Frame, shown: Puzzle) {
   if shown.notice is some(notice) {
-    return paint.status(edit frame, notice_text(notice), paint.bad)
+    style = if notice is :try_color(_) { paint.good } else { paint.bad }
+    return paint.status(edit frame, notice_text(notice), style)
   }
 
   entry = shown.selected_entry() else return paint.status(

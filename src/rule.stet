@@ -63,6 +63,13 @@ pub fn Rule.changed(self, entry: Entry, color: Color) -> Rule {
   Rule { colors }
 }
 
+pub fn Rule.differences(self, other: Rule) -> List<Entry> {
+  claim every entry: Entry { result.has(entry) == (@color(entry) != other.color(entry)) }
+
+  prove every entry: Entry { all_entries[entry.slot()] == entry }
+  all_entries.filter(entry => @color(entry) != other.color(entry))
+}
+
 // Returns the number of entries in which the two rules differ.
 pub fn Rule.distance(self, other: Rule) -> Size {
   all_entries.count(entry => @color(entry) != other.color(entry))
@@ -82,6 +89,15 @@ pub proof fn distance_after_change(rule: Rule, entry: Entry, color: Color, other
     each => next.color(each) != other.color(each),
     each => rule.color(each) != other.color(each),
   )
+}
+
+// A rule that makes only some of another's changes is no further from the original.
+pub proof fn part_is_no_further(partial: Rule, whole: Rule, original: Rule) {
+  require every entry: Entry {
+    partial.color(entry) == original.color(entry) or partial.color(entry) == whole.color(entry)
+  }
+
+  claim partial.distance(original) <= whole.distance(original)
 }
 
 // What the game means by a history: the color of one cell after some steps. It's empty beyond the

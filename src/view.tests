@@ -138,3 +138,11 @@ test "every cell and every entry is found where it's drawn" {
     }
   }
 }
+
+test "a hint points at a stray edit first, and changes nothing itself" {
+  var player = Player.new()
+  expect player.press(" h").contains("the boxed entry gives empty")
+  expect player.look().contains("│· · · →█*│")
+  expect player.press(" h").contains("│· ██· →██│")
+  expect player.press(" h").contains("Solved!") and not player.look().contains("Hint")
+}
