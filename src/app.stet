@@ -2,8 +2,14 @@
 import ./levels
 import ./puzzle { Command, Puzzle }
 
-pub type App { pub readonly puzzles: List<Puzzle>, pub readonly current: Size = 0 }
-  where current < puzzles.size
+pub type Screen = menu | puzzle
+
+pub type App {
+  pub readonly puzzles: List<Puzzle>,
+  // The level that's being played, or that's highlighted in the menu.
+  pub readonly current: Size = 0,
+  pub screen: Screen = :menu,
+} where current < puzzles.size
 
 pub fn App.new() -> App {
   App { puzzles: levels.all.map(played => Puzzle.new(played)) }
@@ -12,6 +18,13 @@ pub fn App.new() -> App {
 pub fn App.puzzle(self) -> read Puzzle { @puzzles[@current] }
 
 pub fn App.play(edit self, command: Command) { @puzzles[@current].apply(command) }
+
+pub fn App.open_level(edit self, index: Size) {
+  require index < @puzzles.size
+
+  @current = index
+  @screen = :puzzle
+}
 
 // The first level follows the last.
 pub fn App.next_level(edit self) { @current = (@current + 1) % @puzzles.size }

@@ -17,23 +17,45 @@ pub fn handle(edit game: App, event: Event, corner: (Int, Int)) -> Bool {
   }
 }
 
-fn handle_click(edit game: App, column: Int, row: Int) {
-  played = game.puzzle().attempt.level
-  if layout.entry_at(played.palette, column, row) is some(entry) {
-    game.play(:select_entry(entry))
-    if layout.is_result_column(column) { game.play(:change) }
-  } else if layout.spot_at(played, column, row) is some(spot) {
-    game.play(:select_cell(spot))
-  }
-}
-
 fn handle_key(edit game: App, pressed: Key) -> Bool {
   // Caps Lock mustn't make the game seem dead.
   key: Key = if pressed is :char(letter) { :char(letter.lower_ascii()) } else { pressed }
+  match game.screen {
+    :menu => menu_key(edit game, key)
+    :puzzle => puzzle_key(edit game, key)
+  }
+}
+
+fn handle_click(edit game: App, column: Int, row: Int) {
+  match game.screen {
+    :menu => menu_click(edit game, column, row)
+    :puzzle => puzzle_click(edit game, column, row)
+  }
+}
+
+fn menu_key(edit game: App, key: Key) -> Bool {
+  match key {
+    :down => game.next_level()
+    :up => game.previous_level()
+    :enter | :char(' ') => game.screen = :puzzle
+    :char('q') => ui.quit()
+    else => return false
+  }
+
+  true
+}
+
+fn menu_click(edit game: App, column: Int, row: Int) {
+  index = row - layout.menu_row
+  if 0 <= column < layout.menu_width and 0 <= index < game.puzzles.size { game.open_level(index) }
+}
+
+// Only the menu quits, so that one stray key can't lose the player's tables.
+fn puzzle_key(edit game: App, key: Key) -> Bool {
   match key {
     :char('n') => game.next_level()
     :char('p') => game.previous_level()
-    :char('q') => ui.quit()
+    :char('q') | :escape => game.screen = :menu
     else => game.play(puzzle_command(key) else return false)
   }
 
@@ -53,5 +75,15 @@ fn puzzle_command(key: Key) -> Command? {
     :char('r') => :reset
     :char('h') => :hint
     else => none
+  }
+}
+
+fn puzzle_click(edit game: App, column: Int, row: Int) {
+  played = game.puzzle().attempt.level
+  if layout.entry_at(played.palette, column, row) is some(entry) {
+    game.play(:select_entry(entry))
+    if layout.is_result_column(column) { game.play(:change) }
+  } else if layout.spot_at(played, column, row) is some(spot) {
+    game.play(:select_cell(spot))
   }
 }

@@ -12,6 +12,10 @@ pub const heading_row = 4
 pub const status_row = 22
 pub const keys_row = 23
 
+// The list of levels.
+pub const menu_row = 9
+pub const menu_width = 25
+
 // Two characters side by side are about square.
 pub const cell_width = 2
 

@@ -1,7 +1,7 @@
 // The colors, and the pieces that every screen draws with.
 import extra/tui { Frame, Run, Style }
 import ./layout
-import ./rule { Color }
+import ./rule { Color, Row }
 
 // The game brings its own background, so that it looks the same on a light terminal.
 pub const backdrop: tui.Color = :rgb(18, 20, 28)
@@ -39,6 +39,26 @@ pub fn cell(edit frame: Frame, column: Int, row: Int, color: Color, mark: Str = 
   ink: tui.Color = if is_empty { strong.color } else { backdrop }
   mark_column = column + layout.cell_width - mark.char_count()
   frame.put(mark_column, row, mark, Style { color: ink, background, bold: true })
+}
+
+// Draws an even number of rows with small cells, two to a character.
+pub fn picture(edit frame: Frame, left: Int, top: Int, rows: [Row]) {
+  for line in 0..rows.size / 2 {
+    for column, upper in rows[2 * line] {
+      lower = rows[2 * line + 1][column]
+
+      // The glyph covers the cells that aren't empty, so it has the right shape without colors too.
+      (glyph, ink, paper) = match (upper, lower) {
+        (:empty, :empty) => (" ", upper, lower)
+        (:empty, _) => ("▄", lower, upper)
+        _ if upper == lower => ("█", upper, lower)
+        else => ("▀", upper, lower)
+      }
+
+      style = Style { color: shade(ink, true), background: shade(paper, true) }
+      frame.put(left + column, top + line, glyph, style)
+    }
+  }
 }
 
 pub fn blank(size: (Int, Int)) -> Frame {

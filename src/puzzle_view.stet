@@ -29,7 +29,7 @@ pub fn draw(edit frame: Frame, shown: Puzzle, number: Int) {
     ("u", "undo"),
     ("r", "reset"),
     ("n", "next"),
-    ("q", "quit"),
+    ("q", "menu"),
   ])
 }
 

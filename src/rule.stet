@@ -159,6 +159,11 @@ pub fn Rule.history(self, start: [Color], steps: Size) -> List<Row> {
   rows
 }
 
+// An empty row with one gold cell in the middle.
+pub fn single_seed(width: Size) -> Row {
+  List.filled_by(width, column => if column == width / 2 { Color.gold } else { :empty })
+}
+
 // Reads a row such as "..GB". It's for text in the program's source, so a mistake is a panic.
 pub fn parse_row(text: Str) -> Row {
   text.char_list().map(symbol => {

@@ -4,6 +4,7 @@ import extra/tui { Frame }
 import ./app { App }
 import ./controls
 import ./layout
+import ./menu_view
 import ./paint
 import ./puzzle_view
 
@@ -30,6 +31,10 @@ fn ask_for_room() {
 
 fn stage(game: App) -> Frame {
   var frame = paint.blank((layout.columns, layout.rows))
-  puzzle_view.draw(edit frame, game.puzzle(), game.current + 1)
+  match game.screen {
+    :menu => menu_view.draw(edit frame, game)
+    :puzzle => puzzle_view.draw(edit frame, game.puzzle(), game.current + 1)
+  }
+
   frame
 }

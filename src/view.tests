@@ -8,8 +8,16 @@ const right = "\x1b[C"
 
 type Player { game: App, session: ui.Session }
 
-fn Player.new(size: (Int, Int) = (80, 24)) -> Player {
+fn Player.at_menu(size: (Int, Int) = (80, 24)) -> Player {
   var player = Player { game: App.new(), session: ui.Session.new(size) }
+  _ = player.look()
+  player
+}
+
+// A player who has opened the first level.
+fn Player.new(size: (Int, Int) = (80, 24)) -> Player {
+  var player = Player.at_menu(size)
+  player.game.open_level(0)
   _ = player.look()
   player
 }
@@ -97,8 +105,8 @@ test "in a window that's too small, the game waits for more room" {
   expect player.look().contains("Edits used: 0 of 1")
 }
 
-test "q quits at any size" {
-  var player = Player.new(each((0, 0), (1, 1), (80, 24)))
+test "q quits from the menu at any size" {
+  var player = Player.at_menu(each((0, 0), (1, 1), (80, 24)))
   _ = player.press("q")
   expect player.session.has_quit()
 }
@@ -145,4 +153,34 @@ test "a hint points at a stray edit first, and changes nothing itself" {
   expect player.look().contains("│· · · →█*│")
   expect player.press(" h").contains("│· ██· →██│")
   expect player.press(" h").contains("Solved!") and not player.look().contains("Hint")
+}
+
+test "the menu explains the game, and opens any level by key or click" {
+  var player = Player.at_menu()
+  expect player.look().contains("entry made it.") and player.look().contains("0 of 12 solved")
+  expect player.press("{down}{down}\r").contains("Level 3: Move the stripe")
+  expect player.press("\x1b{up}{up}{up} ").contains("Level 12: Take away")
+  _ = player.press("q")
+  expect player.click(8, 21).contains("WRITE THE LOCAL RULE")
+  expect player.click(8, 13).contains("Level 5: Rush hour")
+  expect not player.session.has_quit()
+}
+
+test "a level stays ticked after its table is reset" {
+  menu = screen_after("\t rq")
+  expect menu.contains("✓   1  Dust") and menu.contains("1 of 12 solved")
+}
+
+test "the whole game can be won with the keys, by following the hints" {
+  var player = Player.new()
+  for played in levels.all {
+    for _ in 0..2 * played.allowance {
+      if player.press("h").contains("Hint") { _ = player.press(" ") }
+    }
+
+    expect player.look().contains("Solved!")
+    _ = player.press("n")
+  }
+
+  expect player.press("q").contains("You've solved all 12 levels")
 }

@@ -1,0 +1,45 @@
+// Draws the opening screen: how to play, and the list of levels.
+import extra/tui { Frame, Run, Style }
+import ./app { App }
+import ./layout
+import ./paint
+import ./rule { Rule }
+
+const instructions = "Each cell looks at itself and its two neighbors, and a small table gives its"
+  + " next color. All the cells change together, and each new row is drawn below the last."
+  + " Beyond the ends of a row, it's always empty.\n\n"
+  + "Edit the table until every example ends in its goal. They all share that one table. If a cell"
+  + " surprises you, select it to see which entry made it."
+
+const picture_column = 28
+
+// Rule 30, grown from one cell.
+const picture =
+  Rule.still().with_changes("G..>G ..G>G GG.>. GGG>.").history(rule.single_seed(51), 23)
+
+pub fn draw(edit frame: Frame, game: App) {
+  frame.put(1, 0, "WRITE THE LOCAL RULE", Style {
+    ..paint.strong,
+    color: paint.shade(:gold, false),
+  })
+
+  paint.paragraph(edit frame, 2, [Run { text: instructions, style: paint.plain }])
+  paint.picture(edit frame, picture_column, layout.menu_row, picture)
+
+  for index, listed in game.puzzles {
+    row = layout.menu_row + index
+    number = "{index + 1}".pad_start(2)
+    label = " {number}  {listed.attempt.level.title}".pad_end(layout.menu_width - 3)
+    frame.put(3, row, label, Style { ..paint.plain, reverse: index == game.current })
+    if listed.was_won { frame.put(1, row, "✓", paint.good) }
+  }
+
+  solved = game.puzzles.count(listed => listed.was_won)
+  if solved == game.puzzles.size {
+    paint.status(edit frame, "You've solved all {solved} levels. Well done!", paint.good)
+  } else {
+    paint.status(edit frame, "{solved} of {game.puzzles.size} solved", paint.faint)
+  }
+
+  paint.key_help(edit frame, [("↑↓", "choose"), ("Enter", "play"), ("q", "quit")])
+}
