@@ -1,8 +1,9 @@
 // The whole game's state. Each level keeps its table while the player visits the others.
 import ./levels
+import ./playground { Playground }
 import ./puzzle { Command, Puzzle }
 
-pub type Screen = menu | puzzle
+pub type Screen = menu | puzzle | playground(Playground)
 
 pub type App {
   pub readonly puzzles: List<Puzzle>,
@@ -24,6 +25,10 @@ pub fn App.open_level(edit self, index: Size) {
 
   @current = index
   @screen = :puzzle
+}
+
+pub fn App.open_playground(edit self, seed: Int) {
+  @screen = :playground(Playground.new(@puzzle().attempt, seed))
 }
 
 // The first level follows the last.

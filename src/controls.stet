@@ -23,6 +23,7 @@ fn handle_key(edit game: App, pressed: Key) -> Bool {
   match game.screen {
     :menu => menu_key(edit game, key)
     :puzzle => puzzle_key(edit game, key)
+    :playground(_) => playground_key(edit game, key)
   }
 }
 
@@ -30,6 +31,7 @@ fn handle_click(edit game: App, column: Int, row: Int) {
   match game.screen {
     :menu => menu_click(edit game, column, row)
     :puzzle => puzzle_click(edit game, column, row)
+    :playground(_) => playground_click(edit game, column, row)
   }
 }
 
@@ -55,6 +57,7 @@ fn puzzle_key(edit game: App, key: Key) -> Bool {
   match key {
     :char('n') => game.next_level()
     :char('p') => game.previous_level()
+    :char('w') => game.open_playground(new_seed())
     :char('q') | :escape => game.screen = :menu
     else => game.play(puzzle_command(key) else return false)
   }
@@ -87,3 +90,28 @@ fn puzzle_click(edit game: App, column: Int, row: Int) {
     game.play(:select_cell(spot))
   }
 }
+
+fn playground_key(edit game: App, key: Key) -> Bool {
+  :playground(playground) = edit game.screen else return false
+  match key {
+    :up => playground.move(:up)
+    :down => playground.move(:down)
+    :left => playground.move(:left)
+    :right => playground.move(:right)
+    :char(' ') | :enter => playground.change()
+    :char('s') => playground.switch_start(new_seed())
+    :char('x') => playground.randomize(new_seed())
+    :char('q' | 'w') | :escape => game.screen = :puzzle
+    else => return false
+  }
+
+  true
+}
+
+fn playground_click(edit game: App, column: Int, row: Int) {
+  :playground(playground) = edit game.screen else return
+  playground.entry = layout.entry_at(playground.palette, column, row) else return
+  if layout.is_result_column(column) { playground.change() }
+}
+
+fn new_seed() -> Int { Random.below(1 << 30) }

@@ -21,16 +21,29 @@ pub fn draw(edit frame: Frame, shown: Puzzle, number: Int) {
   }
 
   draw_status(edit frame, shown)
-  paint.key_help(edit frame, [
+  paint.key_help(edit frame, keys(shown))
+}
+
+fn keys(shown: Puzzle) -> List<(Str, Str)> {
+  if shown.attempt.is_won() {
+    return [
+      ("n", "next level"),
+      ("w", "watch it grow in the playground"),
+      ("u", "undo"),
+      ("q", "menu"),
+    ]
+  }
+
+  [
     ("←↑↓→", "move"),
     ("Space", "change"),
     ("Tab", if shown.side == :rule_table { "cells" } else { "table" }),
     ("h", "hint"),
     ("u", "undo"),
     ("r", "reset"),
-    ("n", "next"),
+    ("w", "watch"),
     ("q", "menu"),
-  ])
+  ]
 }
 
 fn draw_header(edit frame: Frame, shown: Puzzle, number: Int) {

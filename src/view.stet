@@ -6,6 +6,7 @@ import ./controls
 import ./layout
 import ./menu_view
 import ./paint
+import ./playground_view
 import ./puzzle_view
 
 // This runs again after every event, so change the state only inside a handler.
@@ -34,6 +35,7 @@ fn stage(game: App) -> Frame {
   match game.screen {
     :menu => menu_view.draw(edit frame, game)
     :puzzle => puzzle_view.draw(edit frame, game.puzzle(), game.current + 1)
+    :playground(shown) => playground_view.draw(edit frame, shown)
   }
 
   frame

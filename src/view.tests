@@ -184,3 +184,39 @@ test "the whole game can be won with the keys, by following the hints" {
 
   expect player.press("q").contains("You've solved all 12 levels")
 }
+
+test "the playground starts from the player's table, has no allowance, and leaves the puzzle alone" {
+  var player = Player.new()
+  won = player.press("\t ")
+  expect won.contains("n next level") and player.press("w").contains("Playground: Rule 200")
+  expect player.press(" {down} ").contains("Playground: Rule 203")
+  expect player.click(8, 10).contains("Playground: Rule 219")
+  expect player.press("sxq") == won
+}
+
+// Arrows, and every other key that does something.
+const useful_keys: List<Text> =
+  [up, down, right, "\x1b[D", "\x7f"] + "\t \rhurnpwsxq".char_list().map(key => "{key}")
+
+type Action = key(u8) | click(u8, u8)
+type Actions = List<Action> where it.size <= 40
+
+test "no keys or clicks break the game" (level_choice: u8, actions: Actions) {
+  var player = Player.new()
+  player.game.open_level(level_choice % levels.all.size)
+  for action in actions {
+    screen = match action {
+      :key(choice) => player.press(useful_keys[choice % useful_keys.size])
+      :click(column, row) => player.click(column % 80, row % 24)
+    }
+
+    if player.session.has_quit() { return }
+    if player.game.screen is :puzzle {
+      // The stars, the verdicts and the banner all tell the same story.
+      attempt = player.game.puzzle().attempt
+      expect screen.count("*") == attempt.edits_used() <= attempt.level.allowance
+      expect screen.contains("Solved!") == not screen.contains("✗")
+      expect screen.contains("Solved!") == (screen.count("goal met") == attempt.level.examples.size)
+    }
+  }
+}

@@ -1,0 +1,71 @@
+// A copy of the player's table to experiment on, with no targets and no allowance.
+import random
+import ./attempt { Attempt }
+import ./entry_grid { Direction }
+import ./rule { Color, Entry, Palette, Row, Rule }
+
+// A scattered row is kept as its random seed, so that it stays put while the table is edited.
+type Start = one_cell | scattered(Int)
+
+pub type Playground {
+  pub readonly palette: Palette,
+  pub readonly rule: Rule,
+  pub entry: Entry = Entry { left: :empty, own: :empty, right: :empty },
+  start: Start,
+}
+
+// A level that grows a pattern from one cell does so here too.
+pub fn Playground.new(from: Attempt, seed: Int) -> Playground {
+  grows_from_one =
+    from.level.examples.any(example => { example.start == rule.single_seed(example.start.size) })
+
+  Playground {
+    palette: from.level.palette,
+    rule: from.rule,
+    start: if grows_from_one { :one_cell } else { :scattered(seed) },
+  }
+}
+
+pub fn Playground.move(edit self, direction: Direction) {
+  if entry_grid.beside(@palette, @entry, direction) is some(next) { @entry = next }
+}
+
+pub fn Playground.change(edit self) {
+  @rule = @rule.changed(@entry, @palette.next(@rule.color(@entry)))
+}
+
+pub fn Playground.switch_start(edit self, seed: Int) {
+  @start = match @start {
+    :one_cell => :scattered(seed)
+    :scattered(_) => :one_cell
+  }
+}
+
+// Fills the table at random. Empty space stays empty, or else the background would flash in
+// stripes.
+pub fn Playground.randomize(edit self, seed: Int) {
+  var rng = random.new(seed)
+  for entry in @palette.entries() {
+    is_all_empty = entry == Entry { left: :empty, own: :empty, right: :empty }
+    color = if is_all_empty { Color.empty } else { random_color(edit rng, @palette) }
+    @rule = @rule.changed(entry, color)
+  }
+}
+
+pub fn Playground.history(self, width: Size, steps: Size) -> List<Row> {
+  :scattered(seed) = @start else return @rule.history(rule.single_seed(width), steps)
+  var rng = random.new(seed)
+  @rule.history(List.filled_by(width, _ => random_color(edit rng, @palette)), steps)
+}
+
+// The name that a two-color rule usually goes by, as in "Rule 30".
+pub fn Playground.rule_number(self) -> Int? {
+  if @palette != :two_colors { return none }
+  @palette.entries().sum(entry => {
+    Int(@rule.color(entry)) << (4 * Int(entry.left) + 2 * Int(entry.own) + Int(entry.right))
+  })
+}
+
+fn random_color(edit rng: random.Rng, palette: Palette) -> Color {
+  Color.all[rng.below(palette.size)]
+}
