@@ -1,5 +1,4 @@
 // The rule table, and the histories that it makes from a row of cells.
-import arrays
 
 // The symbol is how a cell is written in a level or a test.
 pub table Color | symbol: Char {
@@ -19,7 +18,7 @@ type Slot = Int where 0 <= it < entry_count
 
 fn Entry.slot(self) -> Slot { 9 * Int(@own) + 3 * Int(@left) + Int(@right) }
 
-const all_entries: [Entry; entry_count] = arrays.filled_by(slot => Entry {
+const all_entries: List<Entry> = List.filled_by(entry_count, slot => Entry {
   left: Color.all[slot / 3 % 3],
   own: Color.all[slot / 9],
   right: Color.all[slot % 3],
@@ -48,7 +47,9 @@ pub type Rule { colors: [Color; entry_count] }
 pub fn Rule.still() -> Rule {
   claim every entry: Entry { result.color(entry) == entry.own }
 
-  Rule { colors: arrays.filled_by(slot => Color.all[slot / 9]) }
+  var colors = [Color.empty; entry_count]
+  for slot in 0..entry_count { colors[slot] = all_entries[slot].own }
+  Rule { colors }
 }
 
 pub fn Rule.color(self, entry: Entry) -> Color { @colors[entry.slot()] }
