@@ -8,7 +8,7 @@ pub const backdrop: tui.Color = :rgb(18, 20, 28)
 
 pub const plain = Style { color: :rgb(222, 226, 235), background: backdrop }
 pub const strong = Style { ..plain, color: :rgb(255, 255, 255), bold: true }
-pub const faint = Style { ..plain, color: :rgb(140, 148, 168) }
+pub const faint = Style { ..plain, color: :rgb(165, 165, 168) }
 pub const good = Style { ..plain, color: :rgb(110, 225, 140), bold: true }
 pub const bad = Style { ..plain, color: :rgb(255, 110, 110), bold: true }
 
@@ -18,7 +18,7 @@ pub table shade(color: Color, is_darker: Bool) -> tui.Color {
   :empty | true  => :rgb(42, 45, 54)
   :gold  | false => :rgb(255, 205, 60)
   :gold  | true  => :rgb(245, 182, 40)
-  :blue  | false => :rgb(80, 150, 255)
+  :blue  | false => :rgb(85, 158, 255)
   :blue  | true  => :rgb(60, 125, 245)
 }
 
