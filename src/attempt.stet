@@ -6,6 +6,7 @@ pub type Attempt { pub readonly level: Level, pub readonly rule: Rule, earlier: 
   // Nothing takes the player over the allowance, and that includes undoing.
   claim @rule.distance(@level.starting_rule) <= @level.allowance
   claim every past in @earlier { past.distance(@level.starting_rule) <= @level.allowance }
+  claim every method { @level == old @level }
 
 pub fn Attempt.new(take played: Level) -> Attempt {
   claim result.rule == played.starting_rule
@@ -54,7 +55,6 @@ pub fn Attempt.hint(self) -> Entry? {
 // Changes one entry. Returns false if that would take more edits than the allowance.
 pub fn Attempt.set(edit self, entry: Entry, color: Color) -> Bool {
   claim @rule == if result { (old @rule).changed(entry, color) } else { old @rule }
-  claim @level == old @level
 
   // The player is never stuck: an edit can always be taken back or given another color, and the
   // whole allowance can be used.

@@ -16,6 +16,9 @@ pub fn Example.is_met(self, tried: Rule) -> Bool {
 // Returns where the ending differs from the target.
 pub fn Example.wrong_columns(self, tried: Rule) -> List<Size> {
   claim every column in result { column < @start.size }
+  claim every column in 0..@start.size {
+    result.has(column) == (@target[column] != rule.color_after(tried, @start, @steps, column))
+  }
 
   var wrong = List<Size>()
   for column, color in @history(tried)[@steps] {

@@ -73,6 +73,8 @@ pub fn Rule.differences(self, other: Rule) -> List<Entry> {
 
 // Returns the number of entries in which the two rules differ.
 pub fn Rule.distance(self, other: Rule) -> Size {
+  claim if self == other { result == 0 }
+
   all_entries.count(entry => @color(entry) != other.color(entry))
 }
 
