@@ -14,8 +14,8 @@ pub const bad = Style { ..plain, color: :rgb(255, 110, 110), bold: true }
 
 // Cells alternate between two shades, like a chessboard, so that a stripe's cells can be counted.
 pub table shade(color: Color, is_darker: Bool) -> tui.Color {
-  :empty | false => :rgb(50, 54, 64)
-  :empty | true  => :rgb(42, 45, 54)
+  :empty | false => :rgb(45, 48, 56)
+  :empty | true  => :rgb(36, 39, 47)
   :gold  | false => :rgb(255, 205, 60)
   :gold  | true  => :rgb(245, 182, 40)
   :blue  | false => :rgb(85, 158, 255)
