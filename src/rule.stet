@@ -85,7 +85,6 @@ pub proof fn distance_after_change(rule: Rule, entry: Entry, color: Color, other
 
   spec next = rule.changed(entry, color)
   prove every slot in 0..entry_count { all_entries[slot].slot() == slot }
-  prove all_entries[entry.slot()] == entry
   count_differs_at(
     all_entries,
     entry.slot(),
@@ -152,12 +151,7 @@ pub fn Rule.history(self, start: [Color], steps: Size) -> List<Row> {
   claim every step in 0..=steps { is_row_after(result[step], self, start, step) }
 
   var rows: List<Row> = [copy start]
-  for done in 0..steps {
-    invariant rows.size == done + 1
-    invariant every step in 0..=done { is_row_after(rows[step], self, start, step) }
-
-    rows.push(@next_row(rows[done]))
-  }
+  for done in 0..steps { rows.push(@next_row(rows[done])) }
 
   rows
 }
