@@ -11,3 +11,16 @@
 3. Every level can be won within its allowance, and none is won before I touch it.
 4. The cell that I select takes me to the entry that really produced it.
 5. I never have more edits than the allowance, and I can always take one back.
+
+## Other rules that a player would notice
+- Only an example's last row is compared with its target, and examples may differ in width and in steps.
+- A starting cell can be selected, but no entry made it, so none is boxed and nothing can be changed from there.
+- Changing an entry from a selected cell moves the cursor to the table, so that a second press changes the same entry. Tab goes back to the cell.
+- A click on a goal's cell selects the ending's cell above it.
+- All levels are open from the start, and the first follows the last. Each keeps its table and its undos until the program ends.
+- A level keeps its tick in the menu once it has been won, even with hints, and even if its table is changed afterward.
+- A reset can be undone.
+- A hint leads toward the known solution, so it may ask for an edit to be changed that was on the way to another one.
+- The playground works on a copy of the table, which is dropped on leaving. Its picture has no selectable cells.
+- In a window that's too small, only q and Ctrl-C work, and both quit.
+- Without colors, gold is solid and blue is shaded. The playground's picture doesn't tell them apart then.
