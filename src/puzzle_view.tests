@@ -1,0 +1,117 @@
+// These tests read the drawn level back, and compare it with a plain version of the game's rules.
+import ./entry_grid { Direction }
+import ./levels
+import ./puzzle { Command }
+import ./rule { Color, Entry, Row }
+import ./screen_reader { Screen }
+
+fn drawn(shown: Puzzle) -> Frame {
+  var frame = paint.blank((80, 24))
+  draw(edit frame, shown, 1)
+  frame
+}
+
+fn neighborhood(row: [Color], column: Int) -> Entry {
+  Entry {
+    left: row.get(column - 1) else :empty,
+    own: row[column],
+    right: row.get(column + 1) else :empty,
+  }
+}
+
+// Works out a history from the table that's on the screen, as a player could by hand.
+fn by_hand(screen: Screen, start: Row, steps: Size) -> List<Row> {
+  results = Map.of(screen.rule_table(), line => (line.entry, line.result))
+  var rows = [start] + List<Row>()
+  for step in 0..steps {
+    rows.push(List.filled_by(start.size, column => {
+      results.get(neighborhood(rows[step], column)) else panic("an entry isn't on the screen")
+    }))
+  }
+
+  rows
+}
+
+fn expect_table(screen: Screen, shown: Puzzle) {
+  played = shown.attempt.level
+  lines = screen.rule_table()
+  expect lines.size == played.palette.size.pow(3)
+  expect Set.of(lines.map(line => line.entry)).size == lines.size
+  for line in lines {
+    expect line.result == shown.attempt.rule.color(line.entry)
+    expect line.is_starred == (line.result != played.starting_rule.color(line.entry))
+    expect line.is_boxed == (shown.selected_entry() == line.entry)
+  }
+}
+
+fn expect_histories(screen: Screen, shown: Puzzle) {
+  examples = shown.attempt.level.examples
+  histories = screen.histories()
+  expect histories.size == examples.size
+  for index, seen in histories {
+    example = examples[index]
+    rows = by_hand(screen, example.start, example.steps)
+    expect seen.rows.map(cells => cells.size) == rows.map(row => row.size)
+    for step, cells in seen.rows {
+      for column, cell in cells {
+        expect cell.color is none or cell.color == rows[step][column]
+      }
+    }
+
+    ending = rows[example.steps]
+    expect seen.goal == example.target
+    expect seen.crosses == List.filled_by(ending.size, at => ending[at] != seen.goal[at])
+    expect seen.is_met == (ending == seen.goal)
+  }
+}
+
+fn expect_drawn(shown: Puzzle, screen: Screen) {
+  expect_table(screen, shown)
+  expect_histories(screen, shown)
+}
+
+// Returns the level with its known solution entered.
+fn solved(index: Size) -> Puzzle {
+  played = levels.all[index]
+  var shown = Puzzle.new(played)
+  for entry in played.solution.differences(played.starting_rule) {
+    shown.apply(:select_entry(entry))
+    while shown.attempt.rule.color(entry) != played.solution.color(entry) { shown.apply(:change) }
+  }
+
+  shown
+}
+
+test "every level shows its table, histories and goals in their colors, on every terminal" {
+  index = each(0..levels.all.size)
+  var shown = if each(false, true) { solved(index) } else { Puzzle.new(levels.all[index]) }
+  shown.apply(:switch_side)
+  frame = drawn(shown)
+  for terminal in screen_reader.terminals {
+    expect_drawn(shown, screen_reader.on_terminal(frame, terminal))
+  }
+}
+
+test "gold closes a gap from the left, and blue from the right" {
+  screen = screen_reader.on_terminal(drawn(solved(7)), each(screen_reader.terminals))
+  expect screen.histories()[0].rows[..3].map(cells => cells.filter_map(cell => cell.color))
+    == ["G....B", "GG..BB", "GGGBBB"].map(row => rule.parse_row(row))
+}
+
+// Selects a cell, and perhaps changes its entry.
+data Poke { example: u8, step: u8, column: u8, changes: Bool, then: Direction? }
+type Pokes = List<Poke> where it.size <= 12
+
+test "the screen follows any edits" (level_choice: u8, pokes: Pokes) {
+  played = levels.all[level_choice % levels.all.size]
+  var shown = Puzzle.new(played)
+  for poke in pokes {
+    example = poke.example % played.examples.size
+    step = poke.step % (played.examples[example].steps + 1)
+    column = poke.column % played.examples[example].start.size
+    shown.apply(:select_cell(Spot { example, step, column }))
+    if poke.changes { shown.apply(:change) }
+    if poke.then is some(direction) { shown.apply(:move(direction)) }
+    expect_drawn(shown, Screen.new(drawn(shown)))
+  }
+}
