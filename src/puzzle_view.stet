@@ -1,10 +1,10 @@
 // Draws a level: its task, the table, and the histories beside it.
 import extra/tui { Frame, Run }
 import ./layout
+import ./marked_history { Mark }
 import ./paint
 import ./puzzle { Notice, Puzzle, Spot }
 import ./table_view
-import ./rule
 
 pub fn draw(edit frame: Frame, shown: Puzzle, number: Int) {
   attempt = shown.attempt
@@ -64,34 +64,35 @@ fn draw_header(edit frame: Frame, shown: Puzzle, number: Int) {
 }
 
 fn draw_history(edit frame: Frame, shown: Puzzle, example: Size) {
+  // Whatever is painted is a true cell of this history, in its own place.
+  claim before paint.cell(_, x, y, color, text) {
+    any spot: Spot, mark: Mark? {
+      spot.example == example
+        and (x, y) == layout.cell_position(shown.attempt.level, spot)
+        and text == symbol(mark)
+        and marked_history.is_truthful(marked_history.Cell { color, mark }, shown, spot)
+    }
+  }
+
   played = shown.attempt.level
   (left, _) = layout.cell_position(played, Spot { example, step: 0, column: 0 })
   frame.put(left, layout.heading_row, "start", paint.faint)
 
-  selected = shown.selected_entry()
-  rows = played.examples[example].history(shown.attempt.rule)
-  for step, cells in rows {
-    for column, color in cells {
-      spot = Spot { example, step, column }
-      is_from_selected = step > 0 and selected == rule.entry_at(rows[step - 1], column)
-      mark = cursor_mark(shown, spot) else if is_from_selected { "•" } else { "" }
-      (x, y) = layout.cell_position(played, spot)
-      paint.cell(edit frame, x, y, color, mark)
+  for step, cells in marked_history.rows(shown, example) {
+    for column, cell in cells {
+      (x, y) = layout.cell_position(played, Spot { example, step, column })
+      paint.cell(edit frame, x, y, cell.color, symbol(cell.mark))
     }
   }
 }
 
-// Marks the selected cell, and the three cells above it that its entry looked at.
-fn cursor_mark(shown: Puzzle, spot: Spot) -> Text? {
-  cursor = shown.spot
-  if shown.side != :histories or spot.example != cursor.example { return none }
-  match (spot.step - cursor.step, spot.column - cursor.column) {
-    (0, 0) => "[]"
-    (-1, -1) => "↘"
-    (-1, 0) => "↓"
-    (-1, 1) => "↙"
-    else => none
-  }
+table symbol(mark: Mark?) -> Str {
+  none                       => ""
+  some(:cursor)              => "[]"
+  some(:left_parent)         => "↘"
+  some(:middle_parent)       => "↓"
+  some(:right_parent)        => "↙"
+  some(:from_selected_entry) => "•"
 }
 
 fn draw_target(edit frame: Frame, shown: Puzzle, example: Size) {

@@ -44,6 +44,20 @@ fn expect_table(screen: Screen, shown: Puzzle) {
   }
 }
 
+// The cursor and the arrows above it cover any •.
+fn expected_mark(shown: Puzzle, rows: [Row], spot: Spot) -> Text {
+  cursor = shown.spot
+  if shown.side == :histories and spot.example == cursor.example {
+    if spot == cursor { return "[]" }
+    if spot.step + 1 == cursor.step and (spot.column - cursor.column).abs() <= 1 {
+      return ["↘", "↓", "↙"][spot.column + 1 - cursor.column]
+    }
+  }
+
+  if spot.step == 0 { return "" }
+  if shown.selected_entry() == neighborhood(rows[spot.step - 1], spot.column) { "•" } else { "" }
+}
+
 fn expect_histories(screen: Screen, shown: Puzzle) {
   examples = shown.attempt.level.examples
   histories = screen.histories()
@@ -96,6 +110,13 @@ test "gold closes a gap from the left, and blue from the right" {
   screen = screen_reader.on_terminal(drawn(solved(7)), each(screen_reader.terminals))
   expect screen.histories()[0].rows[..3].map(cells => cells.filter_map(cell => cell.color))
     == ["G....B", "GG..BB", "GGGBBB"].map(row => rule.parse_row(row))
+}
+
+test "the • marks move along with a stripe" {
+  var shown = solved(2)
+  shown.apply(:select_entry(Entry { left: :gold, own: :empty, right: :empty }))
+  rows = Screen.new(drawn(shown)).histories()[0].rows
+  expect rows.map(cells => cells.find_where(cell => cell.mark == "•")) == [none, 4, 5, 6, 7, 8]
 }
 
 // Selects a cell, and perhaps changes its entry.
