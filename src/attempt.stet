@@ -2,16 +2,33 @@
 import ./level { Level }
 import ./rule { Color, Entry, Rule }
 
-pub type Attempt { pub readonly level: Level, pub readonly rule: Rule, earlier: List<Rule> = [] }
+pub type Attempt {
+  pub readonly level: Level,
+  pub readonly rule: Rule,
+  // The tables that undoing goes back through, with the latest last.
+  pub readonly earlier: List<Rule> = [],
+}
   // Nothing takes the player over the allowance, and that includes undoing.
   claim @rule.distance(@level.starting_rule) <= @level.allowance
   claim every past in @earlier { past.distance(@level.starting_rule) <= @level.allowance }
   claim every method { @level == old @level }
 
 pub fn Attempt.new(take played: Level) -> Attempt {
-  claim result.rule == played.starting_rule
+  claim result.level == played and result.rule == played.starting_rule and result.earlier == []
 
   Attempt { rule: played.starting_rule, level: played }
+}
+
+// The table has become `next`, and if that's a change, one undo will take it back.
+pub spec fn has_moved(before: Attempt, after: Attempt, next: Rule) -> Bool {
+  after.rule == next
+    and after.earlier
+      == if next == before.rule { before.earlier } else { before.earlier + [before.rule] }
+}
+
+// The latest change has been taken back, and the ones before it can still be undone.
+pub spec fn has_undone(before: Attempt, after: Attempt) -> Bool {
+  before.earlier == after.earlier + [after.rule]
 }
 
 pub fn Attempt.is_edited(self, entry: Entry) -> Bool {
@@ -54,7 +71,11 @@ pub fn Attempt.hint(self) -> Entry? {
 
 // Changes one entry. Returns false if that would take more edits than the allowance.
 pub fn Attempt.set(edit self, entry: Entry, color: Color) -> Bool {
-  claim @rule == if result { (old @rule).changed(entry, color) } else { old @rule }
+  claim if result {
+    has_moved(old self, self, (old @rule).changed(entry, color))
+  } else {
+    self == old self
+  }
 
   // The player is never stuck: an edit can always be taken back or given another color, and the
   // whole allowance can be used.
@@ -71,13 +92,16 @@ pub fn Attempt.set(edit self, entry: Entry, color: Color) -> Bool {
 
 // Goes back to the starting table, in one step that can be undone.
 pub fn Attempt.reset(edit self) {
-  claim @rule == @level.starting_rule
+  claim has_moved(old self, self, @level.starting_rule)
 
   @move_to(@level.starting_rule)
 }
 
 // Returns false if there's nothing to undo.
 pub fn Attempt.undo(edit self) -> Bool {
+  claim result == ((old @earlier).size > 0)
+  claim if result { has_undone(old self, self) } else { self == old self }
+
   @rule = @earlier.pop() else return false
   true
 }

@@ -43,6 +43,8 @@ fn has_cell(played: Level, spot: Spot) -> Bool {
 
 // The histories' cursor begins above the first cell that ends up wrong.
 pub fn Puzzle.new(take played: Level) -> Puzzle {
+  claim result.attempt == Attempt.new(played) and not result.was_won
+
   column = played.examples[0].wrong_columns(played.starting_rule).first() else 0
   Puzzle { spot: Spot { example: 0, step: 1, column }, attempt: Attempt.new(played) }
 }
@@ -68,8 +70,50 @@ pub fn Puzzle.selected_entry(self) -> Entry? {
   }
 }
 
+// What each command does to the table and its undos.
+spec fn has_obeyed(before: Puzzle, command: Command, after: Attempt) -> Bool {
+  tried = before.attempt
+  played = tried.level
+  match command {
+    :move(_) | :switch_side | :select_entry(_) | :select_cell(_) | :hint => after == tried
+    :change => {
+      entry = before.selected_entry() else return after == tried
+      if not tried.is_edited(entry) and tried.edits_used() == played.allowance {
+        return after == tried
+      }
+
+      color = played.palette.next(tried.rule.color(entry))
+      attempt.has_moved(tried, after, tried.rule.changed(entry, color))
+    }
+    :put_back => {
+      entry = before.selected_entry() else return after == tried
+      attempt.has_moved(tried, after, tried.rule.changed(entry, played.starting_rule.color(entry)))
+    }
+    :undo => if tried.earlier == [] { after == tried } else { attempt.has_undone(tried, after) }
+    :reset => attempt.has_moved(tried, after, played.starting_rule)
+  }
+}
+
 pub fn Puzzle.apply(edit self, command: Command) {
+  claim has_obeyed(old self, command, @attempt)
+  claim @attempt.level == old @attempt.level
   claim @was_won == (old @was_won or @attempt.is_won())
+
+  // Putting an entry back refunds its edit, and never costs one.
+  claim if command == :put_back and (old self).selected_entry() is some(entry) {
+    @attempt.edits_used() == (old @attempt).edits_used() - Int((old @attempt).is_edited(entry))
+  }
+
+  // The cursor goes where it's sent, and an edit keeps to the entry that was boxed.
+  claim if command is :select_cell(spot) and has_cell(@attempt.level, spot) {
+    @side == :histories and @spot == spot
+  }
+
+  claim if command is :select_entry(entry) { @selected_entry() == entry }
+  claim if command is :change | :put_back { @selected_entry() == (old self).selected_entry() }
+  claim if command == :hint and @attempt.hint() is some(entry) {
+    @selected_entry() == entry and @notice == :try_color(@attempt.level.solution.color(entry))
+  }
 
   @notice = none
   match command {

@@ -46,6 +46,15 @@ test "with three colors, a change goes round all of them" {
   expect after("Meet halfway", [:change, :put_back]).attempt.edits_used() == 0
 }
 
+test "an entry is put back to the starting table's color, and not to its middle cell's" {
+  carried = Entry { left: :gold, own: :empty, right: :empty }
+  untouched = after("Broken conveyor", [:select_entry(carried), :put_back]).attempt
+  expect untouched.rule.color(carried) == :gold and untouched.edits_used() == 0
+
+  restored = after("Broken conveyor", [:select_entry(carried), :change, :put_back]).attempt
+  expect restored.rule.color(carried) == :gold and restored.edits_used() == 0
+}
+
 test "the arrows cross between the table and histories of different sizes" {
   expect after("Seashell", [:move(:right)]).side == :histories
   expect after("Seashell", [:move(:right), :move(:left)]).side == :rule_table

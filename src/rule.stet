@@ -33,7 +33,17 @@ pub table Palette | size: Size {
 pub fn Palette.has(self, color: Color) -> Bool { Int(color) < @size }
 
 // The color after this one, going round the palette.
-pub fn Palette.next(self, color: Color) -> Color { Color.all[(Int(color) + 1) % @size] }
+pub fn Palette.next(self, color: Color) -> Color {
+  claim @has(result)
+  claim if color == :empty { result == :gold }
+  claim if color == :gold {
+    result == if self == :three_colors { :blue } else { :empty }
+  }
+
+  claim if color == :blue and self == :three_colors { result == :empty }
+
+  Color.all[(Int(color) + 1) % @size]
+}
 
 // The entries for these colors, grouped by the cell's own color.
 pub fn Palette.entries(self) -> List<Entry> {
