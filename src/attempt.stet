@@ -11,6 +11,9 @@ pub type Attempt {
   // Nothing takes the player over the allowance, and that includes undoing.
   claim @rule.distance(@level.starting_rule) <= @level.allowance
   claim every past in @earlier { past.distance(@level.starting_rule) <= @level.allowance }
+  // Every edit is one that the player can see.
+  claim rule.is_within(@rule, @level.palette, @level.starting_rule)
+  claim every past in @earlier { rule.is_within(past, @level.palette, @level.starting_rule) }
   claim every method { @level == old @level }
 
 pub fn Attempt.new(take played: Level) -> Attempt {
@@ -54,6 +57,10 @@ pub fn Attempt.hint(self) -> Entry? {
       and (@is_edited(entry) or @edits_used() < @level.allowance)
   }
 
+  claim if result is some(entry) {
+    @level.palette.has_entry(entry) and @level.palette.has(@level.solution.color(entry))
+  }
+
   if @is_won() { return none }
   wrong = @rule.differences(@level.solution)
   if wrong.first_where(entry => @is_edited(entry)) is some(entry) { return entry }
@@ -71,6 +78,8 @@ pub fn Attempt.hint(self) -> Entry? {
 
 // Changes one entry. Returns false if that would take more edits than the allowance.
 pub fn Attempt.set(edit self, entry: Entry, color: Color) -> Bool {
+  proved require @level.palette.has_entry(entry) and @level.palette.has(color)
+
   claim if result {
     has_moved(old self, self, (old @rule).changed(entry, color))
   } else {
@@ -108,6 +117,7 @@ pub fn Attempt.undo(edit self) -> Bool {
 
 fn Attempt.move_to(edit self, next: Rule) {
   proved require next.distance(@level.starting_rule) <= @level.allowance
+  proved require rule.is_within(next, @level.palette, @level.starting_rule)
 
   if next == @rule { return }
   @earlier.push(@rule)

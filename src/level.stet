@@ -62,6 +62,9 @@ pub data Level {
   examples: List<Example>,
 }
   where examples.size > 0
+    and examples.all(example => palette.has_row(example.start) and palette.has_row(example.target))
+    and starting_rule.keeps_to(palette, starting_rule)
+    and solution.keeps_to(palette, starting_rule)
     and solution.distance(starting_rule) <= allowance
     and meets_all(examples, solution)
     and not meets_all(examples, starting_rule)

@@ -33,7 +33,7 @@ pub type Puzzle {
   // This stays true if the player goes on experimenting after a win.
   pub readonly was_won: Bool = false,
 }
-  claim has_cell(@attempt.level, @spot)
+  claim has_cell(@attempt.level, @spot) and @attempt.level.palette.has_entry(@entry)
 
 fn has_cell(played: Level, spot: Spot) -> Bool {
   spot.example < played.examples.size
@@ -62,6 +62,14 @@ pub fn Puzzle.selected_entry(self) -> Entry? {
     )
   }
 
+  // It's always one of the entries that the table shows.
+  claim if result is some(entry) { @attempt.level.palette.has_entry(entry) }
+
+  spec palette = @attempt.level.palette
+  spec start = @attempt.level.examples[@spot.example].start
+  proof rule.history_keeps_to(palette, @attempt.rule, start, @spot.step - 1, @spot.column - 1)
+  proof rule.history_keeps_to(palette, @attempt.rule, start, @spot.step - 1, @spot.column)
+  proof rule.history_keeps_to(palette, @attempt.rule, start, @spot.step - 1, @spot.column + 1)
   match @side {
     :rule_table => @entry
     :histories => {
@@ -109,7 +117,10 @@ pub fn Puzzle.apply(edit self, command: Command) {
     @side == :histories and @spot == spot
   }
 
-  claim if command is :select_entry(entry) { @selected_entry() == entry }
+  claim if command is :select_entry(entry) and @attempt.level.palette.has_entry(entry) {
+    @selected_entry() == entry
+  }
+
   claim if command is :change | :put_back { @selected_entry() == (old self).selected_entry() }
   claim if command == :hint and @attempt.hint() is some(entry) {
     @selected_entry() == entry and @notice == :try_color(@attempt.level.solution.color(entry))
@@ -140,7 +151,9 @@ pub fn Puzzle.apply(edit self, command: Command) {
   if @attempt.is_won() { @was_won = true }
 }
 
+// Does nothing if the table has no such entry.
 fn Puzzle.select_entry(edit self, entry: Entry) {
+  if not @attempt.level.palette.has_entry(entry) { return }
   @entry = entry
   @side = :rule_table
 }

@@ -33,6 +33,12 @@ test "a starting cell has no entry to change" {
   expect puzzle.notice == :start_is_given
 }
 
+test "an entry or a cell that isn't on the screen can't be selected" {
+  hidden = Entry { left: :blue, own: :gold, right: :empty }
+  missing = each(:select_entry(hidden), cell(3, 0, 0), cell(0, 4, 0), cell(0, 0, 10))
+  expect after("Dust", [missing]) == after("Dust", [])
+}
+
 test "a refusal is explained until the next command" {
   expect after("Dust", [:change, :move(:down), :change]).notice == :no_edits_left
   expect after("Dust", [:change, :move(:down), :change, :move(:up)]).notice is none

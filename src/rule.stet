@@ -32,6 +32,12 @@ pub table Palette | size: Size {
 
 pub fn Palette.has(self, color: Color) -> Bool { Int(color) < @size }
 
+pub fn Palette.has_entry(self, entry: Entry) -> Bool {
+  @has(entry.left) and @has(entry.own) and @has(entry.right)
+}
+
+pub fn Palette.has_row(self, row: [Color]) -> Bool { row.all(color => @has(color)) }
+
 // The color after this one, going round the palette.
 pub fn Palette.next(self, color: Color) -> Color {
   claim @has(result)
@@ -47,7 +53,10 @@ pub fn Palette.next(self, color: Color) -> Color {
 
 // The entries for these colors, grouped by the cell's own color.
 pub fn Palette.entries(self) -> List<Entry> {
-  all_entries.filter(entry => @has(entry.left) and @has(entry.own) and @has(entry.right))
+  claim every entry: Entry { result.has(entry) == @has_entry(entry) }
+
+  prove every entry: Entry { all_entries[entry.slot()] == entry }
+  all_entries.filter(entry => @has_entry(entry))
 }
 
 // The next color for every entry.
@@ -79,6 +88,31 @@ pub fn Rule.differences(self, other: Rule) -> List<Entry> {
 
   prove every entry: Entry { all_entries[entry.slot()] == entry }
   all_entries.filter(entry => @color(entry) != other.color(entry))
+}
+
+// The player sees only the palette's entries. So those have to give its colors, and the hidden
+// ones have to be as they were in `original`.
+pub fn Rule.keeps_to(self, palette: Palette, original: Rule) -> Bool {
+  claim result == is_within(self, palette, original)
+
+  prove every entry: Entry { all_entries[entry.slot()] == entry }
+  all_entries.all(entry => {
+    if palette.has_entry(entry) {
+      palette.has(@color(entry))
+    } else {
+      @color(entry) == original.color(entry)
+    }
+  })
+}
+
+pub spec fn is_within(rule: Rule, palette: Palette, original: Rule) -> Bool {
+  every entry: Entry {
+    if palette.has_entry(entry) {
+      palette.has(rule.color(entry))
+    } else {
+      rule.color(entry) == original.color(entry)
+    }
+  }
 }
 
 // Returns the number of entries in which the two rules differ.
@@ -135,6 +169,33 @@ pub spec fn is_cause(entry: Entry, rule: Rule, start: [Color], step: Int, column
     and entry.own == color_after(rule, start, step - 1, column)
     and entry.right == color_after(rule, start, step - 1, column + 1)
     and rule.color(entry) == color_after(rule, start, step, column)
+}
+
+// No other color ever appears in a history that starts within the palette.
+pub proof fn history_keeps_to(
+  palette: Palette,
+  rule: Rule,
+  start: [Color],
+  steps: Int,
+  column: Int,
+) {
+  require is_within(rule, palette, rule), every color in start { palette.has(color) }
+
+  claim palette.has(color_after(rule, start, steps, column))
+
+  if steps > 0 {
+    history_keeps_to(palette, rule, start, steps - 1, column - 1)
+    history_keeps_to(palette, rule, start, steps - 1, column)
+    history_keeps_to(palette, rule, start, steps - 1, column + 1)
+    spec above = Entry {
+      left: color_after(rule, start, steps - 1, column - 1),
+      own: color_after(rule, start, steps - 1, column),
+      right: color_after(rule, start, steps - 1, column + 1),
+    }
+
+    prove palette.has_entry(above)
+    prove palette.has(rule.color(above))
+  }
 }
 
 // Returns the entry that decides the cell below this one.
