@@ -20,6 +20,7 @@
 - All levels are open from the start, and the first follows the last. Each keeps its table and its undos until the program ends.
 - A level keeps its tick in the menu once it has been won, even with hints, and even if its table is changed afterward.
 - A reset can be undone.
+- A level's own lesson is shown if the player's histories are the known solution's. Any other win counts just the same, and gets a lesson that's true of it.
 - A hint leads toward the known solution, so it may ask for an edit to be changed that was on the way to another one.
 - The playground works on a copy of the table, which is dropped on leaving. Its picture has no selectable cells.
 - In a window that's too small, only q and Ctrl-C work, and both quit.

@@ -48,6 +48,22 @@ pub fn Attempt.is_won(self) -> Bool {
   level.meets_all(@level.examples, @rule)
 }
 
+// Returns what the player is told after a win. The level's lesson describes how the known solution
+// works, and a table can win in some other way.
+pub fn Attempt.lesson(self) -> Text? {
+  claim (result is none) == not @is_won()
+  claim if result is some(text) and text != @level.other_lesson {
+    text == @level.lesson and every example in @level.examples {
+      example.history(@rule) == example.history(@level.solution)
+    }
+  }
+
+  if not @is_won() { return none }
+  is_known_way =
+    @level.examples.all(example => example.history(@rule) == example.history(@level.solution))
+  if is_known_way { @level.lesson } else { @level.other_lesson }
+}
+
 // Returns an entry that should have the color that the known solution gives it. The player's own
 // edits come first, since putting those right makes room in the allowance for the rest.
 pub fn Attempt.hint(self) -> Entry? {

@@ -51,8 +51,10 @@ pub fn meets_all(examples: [Example], tried: Rule) -> Bool {
 pub data Level {
   title: Text,
   task: Text,
-  // Shown after a win.
+  // Shown after a win whose histories are the known solution's.
   lesson: Text,
+  // Shown after any other win, so it has to be true of every table that wins that way.
+  other_lesson: Text = "You found a way of your own. Any table that meets every goal wins.",
   palette: Palette,
   starting_rule: Rule,
   // One way to win. It has no part in deciding whether the player has won.

@@ -77,6 +77,7 @@ pub const all: List<Level> = [
     title: "Triangles",
     task: "Grow one seed into a row of evenly spaced cells. The two short examples give the secret away.",
     lesson: "This is Rule 90: be gold if exactly one neighbor is. It draws triangles inside triangles, for ever.",
+    other_lesson: "This is Rule 122. Change just one entry and you have Rule 90, which draws triangles inside triangles.",
     palette: :two_colors,
     starting_rule: Rule.still(),
     solution: still_except("G..>G ..G>G .G.>. GGG>."),
@@ -119,6 +120,7 @@ pub const all: List<Level> = [
     title: "Light the fuse",
     task: "The blue spark burns to the right along the gold fuse, one cell in each step, and leaves nothing behind. It can't jump a gap.",
     lesson: "Ready, firing, spent. A pulse travels along a nerve in the same way.",
+    other_lesson: "Your spark goes out in a way of its own, but it travels as a pulse does along a nerve.",
     palette: :three_colors,
     starting_rule: Rule.still(),
     solution: still_except("BGG>B BG.>B .BG>. .B.>."),
@@ -133,6 +135,7 @@ pub const all: List<Level> = [
     title: "Broken conveyor",
     task: "This table should carry everything one cell to the right, but three entries are wrong. Select a cell where it first goes astray.",
     lesson: "You followed each mistake back to its cause. Programmers call that debugging.",
+    other_lesson: "Every goal is met, but the conveyor is still broken. Programmers call that a workaround.",
     palette: :three_colors,
     starting_rule: conveyor().with_changes("GB.>B .BG>G B.G>."),
     solution: conveyor(),
@@ -147,6 +150,7 @@ pub const all: List<Level> = [
     title: "Sort the colors",
     task: "In each stripe, bring all the gold to the left and all the blue to the right.",
     lesson: "Nobody was in charge. Neighbors swapped places, and order appeared.",
+    other_lesson: "Nobody was in charge. Each cell saw only its neighbors, and order appeared.",
     palette: :three_colors,
     starting_rule: Rule.still(),
     solution: still_except(".BG>G GBG>G BBG>G BG.>B BGG>B BGB>B"),
@@ -161,6 +165,7 @@ pub const all: List<Level> = [
     title: "Take away",
     task: "Make the row do sums: 3 - 1, 3 - 2 and 3 - 3. Each gold cell has to cancel one blue cell.",
     lesson: "Your table does arithmetic. Some tables this small can compute whatever any computer can.",
+    other_lesson: "Your table gets all three sums right. Some tables this small can compute whatever any computer can.",
     palette: :three_colors,
     starting_rule: Rule.still(),
     solution: still_except("G..>G G.G>G G.B>G .G.>. GG.>. .GB>. GBB>. GB.>."),

@@ -54,8 +54,8 @@ fn draw_header(edit frame: Frame, shown: Puzzle, number: Int) {
   edits_style = if shown.notice == :no_edits_left { paint.bad } else { paint.strong }
   frame.put(layout.columns - edits.size, 0, edits, edits_style)
 
-  message: List<Run> = if shown.attempt.is_won() {
-    [Run { text: "Solved! ", style: paint.good }, Run { text: played.lesson, style: paint.plain }]
+  message: List<Run> = if shown.attempt.lesson() is some(lesson) {
+    [Run { text: "Solved! ", style: paint.good }, Run { text: lesson, style: paint.plain }]
   } else {
     [Run { text: played.task, style: paint.plain }]
   }

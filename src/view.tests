@@ -86,7 +86,7 @@ test "a level keeps its table while the player visits another" {
 
 test "every level fits on the stage" {
   played = levels.all[each(0..levels.all.size)]
-  for text in [played.task, "Solved! {played.lesson}"] {
+  for text in [played.task, "Solved! {played.lesson}", "Solved! {played.other_lesson}"] {
     expect tui.wrap([tui.Run { text }], layout.columns - 2).size <= 2
   }
 
@@ -192,6 +192,19 @@ test "the playground starts from the player's table, has no allowance, and leave
   expect player.press(" {down} ").contains("Playground: Rule 203")
   expect player.click(8, 10).contains("Playground: Rule 219")
   expect player.press("sxq") == won
+}
+
+test "Triangles won by Rule 122 is called that in the lesson and in the playground" {
+  var player = Player.new()
+  player.game.open_level(5)
+  rule_90 = player.press("h h h h ")
+  expect rule_90.contains("Solved! This is Rule 90")
+  expect player.press("w").contains("Playground: Rule 90")
+
+  // This is the result of gold, empty, gold.
+  _ = player.press("q")
+  expect player.click(8, 12).contains("Solved! This is Rule 122")
+  expect player.press("w").contains("Playground: Rule 122")
 }
 
 // Arrows, and every other key that does something.

@@ -1,0 +1,162 @@
+// A lesson has to be true of whichever table the player won with, so these tests find them all.
+import ./attempt { Attempt }
+import ./level { Level }
+import ./levels
+import ./playground { Playground }
+import ./rule { Color, Entry, Row, Rule }
+
+fn titled(title: Str) -> Level {
+  levels.all.first_where(found => found.title == title) else panic("there's no such level")
+}
+
+// A search for winning tables, which settles an entry's color when an example first needs it.
+data Search { tried: Rule, settled: List<Entry> = [], example: Size = 0, step: Size = 0, row: Row }
+
+fn ways_from(played: Level, search: Search) -> List<Rule> {
+  Search { tried, settled, example, step, row } = search
+  if step == played.examples[example].steps {
+    if row != played.examples[example].target { return [] }
+    next = played.examples.get(example + 1) else return [tried]
+    return ways_from(played, Search { ..search, example: example + 1, step: 0, row: next.start })
+  }
+
+  used = List.filled_by(row.size, column => rule.entry_at(row, column))
+  open = used.first_where(entry => not settled.has(entry)) else return ways_from(played, Search {
+    ..search,
+    step: step + 1,
+    row: used.map(entry => tried.color(entry)),
+  })
+
+  may_edit = tried.distance(played.starting_rule) < played.allowance
+  colors = Color.all.filter(
+    color => color == tried.color(open) or (may_edit and played.palette.has(color))
+  )
+  colors.flat_map(color => {
+    ways_from(played, Search {
+      ..search,
+      tried: tried.changed(open, color),
+      settled: settled + [open],
+    })
+  })
+}
+
+fn entered(played: Level, wanted: Rule) -> Attempt {
+  var attempt = Attempt.new(played)
+  for entry in played.palette.entries() { expect attempt.set(entry, wanted.color(entry)) }
+  attempt
+}
+
+// Returns every win within the allowance, leaving out edits to entries that no example uses.
+fn wins(played: Level) -> List<Attempt> {
+  search = Search { tried: played.starting_rule, row: played.examples[0].start }
+  ways_from(played, search).map(way => entered(played, way))
+}
+
+fn lesson_of(attempt: Attempt) -> Text { attempt.lesson() else panic("that table doesn't win") }
+
+// Entry 4 * left + 2 * own + right gives gold if that bit of the number is set.
+fn numbered_rule(number: u8) -> Rule {
+  var numbered = Rule.still()
+  for bit in 0..8 {
+    entry = Entry {
+      left: Color.all[bit / 4],
+      own: Color.all[bit / 2 % 2],
+      right: Color.all[bit % 2],
+    }
+
+    numbered = numbered.changed(entry, Color.all[(number >> bit) & 1])
+  }
+
+  numbered
+}
+
+test "a lesson that names a rule names the player's, as the playground does" {
+  var named = List<Int>()
+  for played in levels.all.filter(found => found.palette == :two_colors) {
+    for number in 0..256 {
+      tried = numbered_rule(u8(number))
+      if tried.distance(played.starting_rule) > played.allowance { continue }
+      attempt = entered(played, tried)
+      expect Playground.new(attempt, 0).rule_number() == number
+
+      lesson = attempt.lesson() else continue
+      (_, some(rest)) = lesson.cut_text("Rule ") else continue
+      expect rest[..rest.skip(0, ascii_set("0123456789"))].to_int() == number
+      named.push(number)
+    }
+  }
+
+  expect named == [184, 90, 122, 30]
+  expect numbered_rule(122).distance(numbered_rule(90)) == 1
+}
+
+test "the known solution gets the level's own lesson" {
+  played = levels.all[each(0..levels.all.size)]
+  expect entered(played, played.solution).lesson() == played.lesson
+  expect Attempt.new(played).lesson() is none
+}
+
+test "an edit that no example uses doesn't lose the lesson" {
+  played = titled("Meet halfway")
+  expect entered(played, played.solution.with_changes("BGB>.")).lesson() == played.lesson
+}
+
+test "the spark travels along an unbroken fuse however the level is won" {
+  found = wins(titled("Light the fuse"))
+  expect found.size == 2
+  for attempt in found {
+    expect attempt.rule.history(rule.parse_row("BGGGG"), 4)
+      == ["BGGGG", ".BGGG", "..BGG", "...BG", "....B"].map(row => rule.parse_row(row))
+  }
+}
+
+test "it's called debugging only if the conveyor was mended" {
+  found = wins(titled("Broken conveyor"))
+  expect found.size == 4
+  for attempt in found {
+    is_mended =
+      attempt.level.palette.entries().all(entry => attempt.rule.color(entry) == entry.left)
+    expect lesson_of(attempt).contains("debugging") == is_mended
+    expect lesson_of(attempt).contains("still broken") == not is_mended
+  }
+}
+
+fn with_swaps(row: [Color]) -> List<Color> {
+  var next = copy row
+  for at in 1..row.size {
+    if row[at - 1] == :blue and row[at] == :gold { next.swap(at - 1, at) }
+  }
+
+  next
+}
+
+test "neighbors are said to have swapped only if they did" {
+  set_time_limit(120s)
+  found = wins(titled("Sort the colors"))
+  expect found.size == 9
+  for attempt in found {
+    only_swaps = attempt.level.examples.all(example => {
+      rows = example.history(attempt.rule)
+      rows[1..] == rows[..example.steps].map(row => with_swaps(row))
+    })
+
+    expect lesson_of(attempt).contains("swapped") == only_swaps
+  }
+}
+
+fn subtracts(tried: Rule, blues: Size, golds: Size) -> Bool {
+  start = rule.parse_row("G".repeat(golds) + ".." + "B".repeat(blues))
+  ending = tried.history(start, 30)[30]
+  ending.count(color => color == :blue) == blues - golds and not ending.has(:gold)
+}
+
+test "a table is said to do arithmetic only if it cancels as the known one does" {
+  played = titled("Take away")
+  for blues in 0..=6 {
+    for golds in 0..=blues { expect subtracts(played.solution, blues, golds) }
+  }
+
+  lucky = played.starting_rule.with_changes(".G.>. G..>G .BB>. BB.>. ..G>B B..>B B.G>G BG.>. GG.>.")
+  expect not subtracts(lucky, 4, 1)
+  expect not lesson_of(entered(played, lucky)).contains("arithmetic")
+}
