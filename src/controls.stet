@@ -7,6 +7,12 @@ import ./puzzle { Command }
 
 // Returns false if the event means nothing here. `corner` is where the stage is on the terminal.
 pub fn handle(edit game: App, event: Event, corner: (Int, Int)) -> Bool {
+  // Only the level that's on the screen can change, so the menu and the playground change none.
+  claim game.puzzles.size == (old game.puzzles).size
+  claim every index, before in old game.puzzles {
+    (old game.screen is :puzzle and index == old game.current) or game.puzzles[index] == before
+  }
+
   match event {
     :key(pressed, :plain) => handle_key(edit game, pressed)
     :mouse(mouse) if mouse.act == :press(:left) => {

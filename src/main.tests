@@ -2,6 +2,8 @@
 import sockets { FakeSignals }
 import system { FakeEnv, FakeLog, FakeStdin, FakeStdout }
 import unix { FakeTerminal }
+import extra/tui { Frame }
+import ./screen_reader { Screen }
 
 with Env = FakeEnv.new(),
   Log = FakeLog.new(),
@@ -35,4 +37,34 @@ test "the terminal is put back after SIGTERM" {
 test "it says so if there's no terminal" {
   Terminal.attached = false
   expect main() == 1 and Log.lines.any(line => line.contains("can't use the terminal"))
+}
+
+// Returns what's on the terminal after these keys, just before the program gives it back.
+fn frame_after(keys: Str) -> Frame {
+  run_as_written()
+  Stdin.after(1s, keys)
+  Stdin.after(2s, "\x03")
+  expect main() == 130
+  var pane = tui.Pane.new(80, 24, 0)
+  _ = pane.push(Stdout.out.cut_bytes("\x1b[?1049l").0)
+  pane.frame(0)
+}
+
+// These open Sort the colors and win it. Its table never empties a cell.
+const sorting_keys = "\rpp" + "h ".repeat(12)
+
+test "a color terminal is sent the colors" {
+  (name, value) = each(("COLORTERM", "truecolor"), ("TERM", "xterm-256color"), ("TERM", "xterm"))
+  Env.vars["TERM"] = "xterm"
+  Env.vars[name] = value
+  goal = Screen.new(frame_after(sorting_keys)).histories()[0].goal
+  expect goal == [:gold, :gold, :gold, :blue, :blue, :blue]
+}
+
+test "the playground splits a character between gold and blue only if there are colors" {
+  has_colors = each(true, false)
+  Env.vars["TERM"] = "xterm"
+  if not has_colors { Env.vars["NO_COLOR"] = "1" }
+  text = frame_after(sorting_keys + "w").text()
+  expect text.contains("Playground") and text.contains("▀") == has_colors
 }

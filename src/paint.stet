@@ -42,16 +42,17 @@ pub fn cell(edit frame: Frame, column: Int, row: Int, color: Color, mark: Str = 
 }
 
 // Draws an even number of rows with small cells, two to a character.
-pub fn picture(edit frame: Frame, left: Int, top: Int, rows: [Row]) {
+pub fn picture(edit frame: Frame, left: Int, top: Int, rows: [Row], has_colors: Bool) {
   for line in 0..rows.size / 2 {
     for column, upper in rows[2 * line] {
       lower = rows[2 * line + 1][column]
 
-      // The glyph covers the cells that aren't empty, so it has the right shape without colors too.
+      // A background doesn't show without colors, so there the glyph covers all that isn't empty.
       (glyph, ink, paper) = match (upper, lower) {
         (:empty, :empty) => (" ", upper, lower)
         (:empty, _) => ("▄", lower, upper)
-        _ if upper == lower => ("█", upper, lower)
+        (_, :empty) => ("▀", upper, lower)
+        _ if upper == lower or not has_colors => ("█", upper, lower)
         else => ("▀", upper, lower)
       }
 

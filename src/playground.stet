@@ -16,6 +16,8 @@ pub type Playground {
 
 // A level that grows a pattern from one cell does so here too.
 pub fn Playground.new(from: Attempt, seed: Int) -> Playground {
+  claim result.rule == from.rule and result.palette == from.level.palette
+
   grows_from_one =
     from.level.examples.any(example => { example.start == rule.single_seed(example.start.size) })
 

@@ -8,7 +8,7 @@ import ./table_view
 const invitation = "The same rule, with much more room. Change whatever you like: there's no goal"
   + " and no limit here, and your puzzle stays as you left it."
 
-pub fn draw(edit frame: Frame, shown: Playground) {
+pub fn draw(edit frame: Frame, shown: Playground, has_colors: Bool) {
   title = if shown.rule_number() is some(number) {
     "Playground: Rule {number}"
   } else {
@@ -25,7 +25,7 @@ pub fn draw(edit frame: Frame, shown: Playground) {
   left = layout.table_width(shown.palette) + 1
   row_count = 2 * (layout.status_row - layout.heading_row)
   rows = shown.history(layout.columns - left, row_count - 1)
-  paint.picture(edit frame, left, layout.heading_row, rows)
+  paint.picture(edit frame, left, layout.heading_row, rows, has_colors)
 
   paint.status(
     edit frame,

@@ -2,21 +2,13 @@
 import ./entry_grid { Direction }
 import ./levels
 import ./puzzle { Command }
-import ./rule { Color, Entry, Row }
-import ./screen_reader { Screen }
+import ./rule { Entry, Row }
+import ./screen_reader { Screen, neighborhood }
 
 fn drawn(shown: Puzzle) -> Frame {
   var frame = paint.blank((80, 24))
   draw(edit frame, shown, 1)
   frame
-}
-
-fn neighborhood(row: [Color], column: Int) -> Entry {
-  Entry {
-    left: row.get(column - 1) else :empty,
-    own: row[column],
-    right: row.get(column + 1) else :empty,
-  }
 }
 
 // Works out a history from the table that's on the screen, as a player could by hand.

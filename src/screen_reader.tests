@@ -111,6 +111,15 @@ fn colors_of(cells: [Cell]) -> List<Color> {
   cells.map(cell => cell.color else panic("the cursor is outside the histories"))
 }
 
+// The entry that a player would look up for the cell below this one.
+pub fn neighborhood(row: [Color], column: Int) -> Entry {
+  Entry {
+    left: row.get(column - 1) else :empty,
+    own: row[column],
+    right: row.get(column + 1) else :empty,
+  }
+}
+
 // An entry of the table. `column` and `row` are where its result is.
 pub data TableLine {
   entry: Entry,
@@ -181,4 +190,19 @@ fn Screen.history(self, column: Int, row: Int) -> History {
     column,
     row,
   }
+}
+
+// Reads a picture, which has two cells to a character, one above the other.
+pub fn Screen.picture(self, left: Int, top: Int, columns: Size, rows: Size) -> List<List<Color>> {
+  List.filled_by(rows, row => List.filled_by(columns, column => {
+    glyph = @glyph(left + column, top + row / 2)
+    is_inked = glyph.char == '█' or glyph.char == if row % 2 == 0 { '▀' } else { '▄' }
+    if @has_colors {
+      hue(if is_inked { glyph.style.color } else { glyph.style.background })
+    } else if is_inked {
+      Color.gold
+    } else {
+      :empty
+    }
+  }))
 }

@@ -10,7 +10,7 @@ import ./playground_view
 import ./puzzle_view
 
 // This runs again after every event, so change the state only inside a handler.
-pub fn show(edit game: App) {
+pub fn show(edit game: App, has_colors: Bool) {
   ui.with_size((columns, rows) => {
     if columns < layout.columns or rows < layout.rows { return ask_for_room() }
 
@@ -19,7 +19,7 @@ pub fn show(edit game: App) {
     ui.on_event(event => controls.handle(edit game, event, (left, top)))
     ui.canvas((edit frame) => {
       frame = paint.blank((frame.columns, frame.rows))
-      frame.put_frame(left, top, stage(game))
+      frame.put_frame(left, top, stage(game, has_colors))
     })
   })
 }
@@ -30,12 +30,12 @@ fn ask_for_room() {
   if ui.is_pressed(:char('q')) { ui.quit() }
 }
 
-fn stage(game: App) -> Frame {
+fn stage(game: App, has_colors: Bool) -> Frame {
   var frame = paint.blank((layout.columns, layout.rows))
   match game.screen {
-    :menu => menu_view.draw(edit frame, game)
+    :menu => menu_view.draw(edit frame, game, has_colors)
     :puzzle => puzzle_view.draw(edit frame, game.puzzle(), game.current + 1)
-    :playground(shown) => playground_view.draw(edit frame, shown)
+    :playground(shown) => playground_view.draw(edit frame, shown, has_colors)
   }
 
   frame

@@ -1,10 +1,15 @@
 // A Session runs the view with no terminal.
 import ./levels
 import ./puzzle { Spot }
+import ./rule { Color, Entry }
+import ./screen_reader { Screen, TableLine }
 
 const up = "\x1b[A"
 const down = "\x1b[B"
 const right = "\x1b[C"
+const left = "\x1b[D"
+const backspace = "\x7f"
+const delete = "\x1b[3~"
 
 type Player { game: App, session: ui.Session }
 
@@ -22,10 +27,15 @@ fn Player.new(size: (Int, Int) = (80, 24)) -> Player {
   player
 }
 
-fn Player.look(edit self) -> Text {
-  frame = @session.render((edit provider) => with ui.View = edit provider { show(edit @game) })
-  frame.text()
+fn Player.render(edit self) -> Frame {
+  @session.render((edit provider) => with ui.View = edit provider {
+    show(edit @game, has_colors: true)
+  })
 }
+
+fn Player.look(edit self) -> Text { @render().text() }
+
+fn Player.screen(edit self) -> Screen { Screen.new(@render()) }
 
 // Returns the text on the screen after these keys are typed.
 fn Player.press(edit self, keys: Str) -> Text {
@@ -90,8 +100,8 @@ test "every level fits on the stage" {
     expect tui.wrap([tui.Run { text }], layout.columns - 2).size <= 2
   }
 
-  (left, _) = layout.cell_position(played, Spot { example: 0, step: 0, column: 0 })
-  expect left > layout.table_width(played.palette)
+  (first_column, _) = layout.cell_position(played, Spot { example: 0, step: 0, column: 0 })
+  expect first_column > layout.table_width(played.palette)
   for example in 0..played.examples.size {
     target = Spot { example, step: layout.target_step(played, example), column: 0 }
     expect layout.cell_position(played, target).1 + 1 < layout.status_row
@@ -209,7 +219,7 @@ test "Triangles won by Rule 122 is called that in the lesson and in the playgrou
 
 // Arrows, and every other key that does something.
 const useful_keys: List<Text> =
-  [up, down, right, "\x1b[D", "\x7f"] + "\t \rhurnpwsxq".char_list().map(key => "{key}")
+  [up, down, right, left, backspace] + "\t \rhurnpwsxq".char_list().map(key => "{key}")
 
 type Action = key(u8) | click(u8, u8)
 type Actions = List<Action> where it.size <= 40
@@ -232,4 +242,166 @@ test "no keys or clicks break the game" (level_choice: u8, actions: Actions) {
       expect screen.contains("Solved!") == (screen.count("goal met") == attempt.level.examples.size)
     }
   }
+}
+
+fn boxed_line(screen: Screen) -> TableLine? {
+  screen.rule_table().first_where(line => line.is_boxed)
+}
+
+test "a click on any cell that's shown boxes the entry for the three cells above it" {
+  var player = Player.new((101, 31))
+  player.game.open_level(each(5, 9))
+  _ = player.press("h h ")
+  histories = player.screen().histories()
+  for index, history in histories {
+    rows = history.rows.map(cells => cells.filter_map(cell => cell.color))
+    for step, row in rows {
+      for column, color in row {
+        words = player.click(history.column + 2 * column + step % 2, history.row + step)
+        screen = player.screen()
+        expect screen.histories()[index].rows[step][column].mark == "[]"
+        if step == 0 {
+          expect boxed_line(screen) is none
+          continue
+        }
+
+        entry = screen_reader.neighborhood(rows[step - 1], column)
+        expect boxed_line(screen).map(line => (line.entry, line.result)) == (entry, color)
+        verb = if color == entry.own { "stays" } else { "becomes" }
+        expect words.contains(
+          "{entry.own.name} between {entry.left.name} and {entry.right.name} {verb} {color.name}."
+        )
+      }
+    }
+  }
+}
+
+// A plain version of one level's table: every table so far, with the present one last.
+type Table = Map<Entry, Color>
+data Model { tables: List<Table>, allowance: Size }
+
+fn Model.new(index: Size) -> Model {
+  played = levels.all[index]
+  start = Map.of(played.palette.entries(), entry => (entry, played.starting_rule.color(entry)))
+  Model { tables: [start], allowance: played.allowance }
+}
+
+fn Model.present(self) -> Table { @tables[@tables.size - 1] }
+
+fn Model.start_color(self, entry: Entry) -> Color {
+  @tables[0].get(entry) else panic("no such entry")
+}
+
+fn Model.edits(self, tried: Table) -> Size {
+  tried.count((entry, color) => color != @start_color(entry))
+}
+
+fn Model.go_to(edit self, next: Table) {
+  if next != @present() and @edits(next) <= @allowance { @tables.push(next) }
+}
+
+fn Model.set(edit self, entry: Entry, color: Color) {
+  var next = @present()
+  next[entry] = color
+  @go_to(next)
+}
+
+fn Model.change(edit self, line: TableLine) {
+  @set(line.entry, match line.result {
+    :empty => :gold
+    :gold if @present().size == 27 => :blue
+    else => :empty
+  })
+}
+
+table Stroke       | keys: Str {
+  arrow_up         | up
+  arrow_down       | down
+  arrow_left       | left
+  arrow_right      | right
+  tab              | "\t"
+  hint             | "h"
+  space            | " "
+  enter            | "\r"
+  backspace_key    | backspace
+  delete_key       | delete
+  undo             | "u"
+  reset            | "r"
+  next             | "n"
+  previous         | "p"
+  visit_menu       | "q\r"
+  visit_playground | "w xq"
+}
+
+type Move = stroke(Stroke) | click_entry(u8) | click_result(u8)
+type Moves = List<Move> where it.size <= 30
+
+fn expect_plain_tables(first_level: Size, moves: [Move]) {
+  var player = Player.new(), models = List.filled_by(levels.all.size, index => Model.new(index))
+  var current = first_level
+  player.game.open_level(current)
+  var screen = player.screen()
+  for move in moves {
+    lines = screen.rule_table()
+    edit model = models[current]
+    match move {
+      :click_entry(choice) => {
+        line = lines[choice % lines.size]
+        _ = player.click(line.column - 1, line.row)
+        expect boxed_line(player.screen())?.entry == line.entry
+      }
+      :click_result(choice) => {
+        line = lines[choice % lines.size]
+        _ = player.click(line.column + choice % 2, line.row)
+        model.change(line)
+      }
+      :stroke(stroke) => {
+        _ = player.press(stroke.keys)
+        match (stroke, boxed_line(screen)) {
+          (:space | :enter, some(line)) => model.change(line)
+          (:backspace_key | :delete_key, some(line)) =>
+            model.set(line.entry, model.start_color(line.entry))
+          (:undo, _) if model.tables.size > 1 => _ = model.tables.pop()
+          (:reset, _) => model.go_to(model.tables[0])
+          (:next, _) => current = (current + 1) % 12
+          (:previous, _) => current = (current + 11) % 12
+          else => {}
+        }
+      }
+    }
+
+    screen = player.screen()
+    wanted = models[current]
+    expect Map.of(screen.rule_table(), line => (line.entry, line.result)) == wanted.present()
+    words = player.look()
+    expect words.contains("Edits used: {wanted.edits(wanted.present())} of {wanted.allowance}")
+    expect words.contains("Solved!") == screen.histories().all(history => history.is_met)
+  }
+}
+
+test "the table on the screen follows a plain version of the keys and clicks" (
+  level_choice: u8,
+  moves: Moves,
+) {
+  expect_plain_tables(level_choice % levels.all.size, moves)
+}
+
+test "each key does the same in the plain version, with the allowance used up" {
+  // In Broken conveyor, these entries begin with a color that isn't their middle cell's.
+  edits: List<Move> = [
+    :click_result(3),
+    :click_result(4),
+    :click_result(5),
+    :click_result(6),
+    :click_entry(3),
+  ]
+  undos = List.filled(4, Move.stroke(:undo))
+  expect_plain_tables(9, edits + [:stroke(each(Stroke.all))] + undos)
+}
+
+test "Tab goes back to the cell that an entry was changed from" {
+  var player = Player.new()
+  _ = player.click(20, 8)
+  _ = player.press(" \t")
+  expect player.screen().histories()[0].rows[3][2].mark == "[]"
 }

@@ -1,0 +1,35 @@
+import colors { ColorSupport }
+import ./attempt { Attempt }
+import ./levels
+import ./rule { Color }
+import ./screen_reader { Screen }
+
+fn seen_on(terminal: ColorSupport, shown: Playground) -> Screen {
+  var frame = paint.blank((80, 24))
+  draw(edit frame, shown, has_colors: terminal != :no_color)
+  screen_reader.on_terminal(frame, terminal)
+}
+
+test "the picture is the history of the table beside it, on every terminal" {
+  seed = each(1..=3)
+  (index, left) = each((0, 12), (7, 34))
+  var shown = Playground.new(Attempt.new(levels.all[index]), seed)
+  shown.randomize(seed)
+  screen = seen_on(:true_color, shown)
+  results = Map.of(screen.rule_table(), line => (line.entry, line.result))
+  rows = screen.picture(left, 4, 80 - left, 36)
+  expect rows[0] == shown.history(80 - left, 0)[0]
+  expect Set.of(rows[0]).size == shown.palette.size
+  for step in 1..rows.size {
+    for column, color in rows[step] {
+      expect results.get(screen_reader.neighborhood(rows[step - 1], column)) == color
+    }
+  }
+
+  // Without colors, the picture has the same shape.
+  terminal = each(screen_reader.terminals)
+  seen = seen_on(terminal, shown).picture(left, 4, 80 - left, 36)
+  expect seen == rows.map(row => row.map(color => {
+    if terminal == :no_color and color == :blue { Color.gold } else { color }
+  }))
+}
