@@ -102,6 +102,16 @@ spec fn has_obeyed(before: Puzzle, command: Command, after: Attempt) -> Bool {
   }
 }
 
+// If the history has a cell next to `from` in that direction, the cursor is now on it.
+spec fn is_one_move(played: Level, from: Spot, direction: Direction, to: Spot) -> Bool {
+  example = played.examples.get(from.example) else return false
+  step = from.step + direction.rows
+  column = from.column + direction.columns
+  if 0 <= step <= example.steps and 0 <= column < example.start.size {
+    to.example == from.example and to.step == step and to.column == column
+  }
+}
+
 pub fn Puzzle.apply(edit self, command: Command) {
   claim has_obeyed(old self, command, @attempt)
   claim @attempt.level == old @attempt.level
@@ -119,6 +129,18 @@ pub fn Puzzle.apply(edit self, command: Command) {
 
   claim if command is :select_entry(entry) and @attempt.level.palette.has_entry(entry) {
     @selected_entry() == entry
+  }
+
+  claim if command is :move(direction) and old @side == :histories {
+    is_one_move(@attempt.level, old @spot, direction, @spot)
+  }
+
+  claim if command == :switch_side {
+    @side != old @side
+      and @spot == old @spot
+      and if @side == :rule_table and (old self).selected_entry() is some(entry) {
+        @selected_entry() == entry
+      }
   }
 
   claim if command is :change | :put_back { @selected_entry() == (old self).selected_entry() }

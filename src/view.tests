@@ -405,3 +405,35 @@ test "Tab goes back to the cell that an entry was changed from" {
   _ = player.press(" \t")
   expect player.screen().histories()[0].rows[3][2].mark == "[]"
 }
+
+test "each arrow moves the box to the entry next to it, in a level and in the playground" {
+  var player = Player.new()
+  player.game.open_level(7)
+  _ = player.press(each("", "w"))
+
+  // Three colors fill three columns, and this entry is in the middle.
+  before = player.screen().rule_table().map(line => line.result)
+  _ = player.click(18, 12)
+  (key, column, row) = each((up, 19, 10), (down, 19, 14), (left, 8, 12), (right, 30, 12))
+  _ = player.press(key)
+  expect boxed_line(player.screen()).map(line => (line.column, line.row)) == (column, row)
+  expect player.screen().rule_table().map(line => line.result) == before
+}
+
+test "each arrow moves the cursor to the cell next to it" {
+  var player = Player.new()
+  history = player.screen().histories()[1]
+  _ = player.click(history.column + 8, history.row + 2)
+  (key, step, column) = each((up, 1, 4), (down, 3, 4), (left, 2, 3), (right, 2, 5))
+  _ = player.press(key)
+  expect player.screen().histories()[1].rows[step][column].mark == "[]"
+}
+
+test "only a press of the left button is a click" {
+  var player = Player.new()
+  before = player.look()
+  act: tui.MouseAction = each(:release(:left), :drag(:left), :press(:right))
+  player.session.send_event(:mouse(tui.MouseEvent { act, column: 8, row: 14, mods: :plain }))
+  expect player.look() == before
+  expect player.click(8, 14).contains("Solved!")
+}
