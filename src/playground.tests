@@ -30,3 +30,19 @@ test "a random two-color rule never shows blue" (seed: Int) {
   playground.randomize(seed)
   expect not playground.history(20, 5).any(row => row.has(:blue))
 }
+
+test "a random rule leaves empty space empty" (seed: Int) {
+  var playground = from_solved(each("Dust", "Take away"))
+  playground.change()
+  playground.randomize(seed)
+  expect playground.rule.color(Entry { left: :empty, own: :empty, right: :empty }) == :empty
+}
+
+test "a change goes round the level's own colors" {
+  (title, wanted) = each(("Dust", "G.G"), ("Take away", "GB."))
+  var playground = from_solved(title)
+  for color in rule.parse_row(wanted) {
+    playground.change()
+    expect playground.rule.color(playground.entry) == color
+  }
+}

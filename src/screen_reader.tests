@@ -47,6 +47,9 @@ fn channels(color: tui.Color) -> (Int, Int, Int) {
   match color {
     :rgb(red, green, blue) => (red, green, blue)
     :black => (0, 0, 0)
+    :white => (229, 229, 229)
+    :numbered(9) => (255, 0, 0)
+    :numbered(10) => (0, 255, 0)
     :numbered(11) => (255, 255, 0)
     :numbered(12) => (92, 92, 255)
     :numbered(15) => (255, 255, 255)
@@ -57,7 +60,7 @@ fn channels(color: tui.Color) -> (Int, Int, Int) {
       gray = 8 + 10 * (Int(number) - 232)
       (gray, gray, gray)
     }
-    else => panic("no cell should have the color {color}")
+    else => panic("the game shouldn't use the color {color}")
   }
 }
 
@@ -79,6 +82,19 @@ fn Glyph.fill(self) -> Color {
 fn Glyph.is_legible(self) -> Bool {
   (ink, paper) = (channels(@style.color), channels(@style.background))
   (ink.0 + ink.1 + ink.2 - paper.0 - paper.1 - paper.2).abs() > 250
+}
+
+// Every letter, digit and sign stands out from its background, a ✓ is green, and a ✗ is red.
+pub fn Screen.expect_legible(self) {
+  for glyphs in @glyphs {
+    for glyph in glyphs {
+      if glyph.char is ' ' | '·' | '█' | '▒' | '▀' | '▄' { continue }
+      expect glyph.is_legible()
+      (red, green, _) = channels(glyph.style.color)
+      if glyph.char == '✓' { expect green > red + 80 }
+      if glyph.char == '✗' { expect red > green + 80 }
+    }
+  }
 }
 
 // The color is none if the cursor hides it, as it does on a terminal with no colors.

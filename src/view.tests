@@ -437,3 +437,53 @@ test "only a press of the left button is a click" {
   expect player.look() == before
   expect player.click(8, 14).contains("Solved!")
 }
+
+test "the words and signs on every screen can be read on every color terminal" {
+  var player = Player.new()
+  _ = player.press(each("", "\t", "h", "u", "\t ", "\t q", "w", "ppph h"))
+  screen_reader.on_terminal(player.render(), each(:true_color, :ansi256, :ansi16)).expect_legible()
+}
+
+test "every level is won by giving the boxed entry the color that the hint names" {
+  index = each(0..levels.all.size)
+  var player = Player.new()
+  player.game.open_level(index)
+  for _ in 0..levels.all[index].allowance {
+    words = player.press("h")
+    named = Color.all.first_where(color => words.contains("entry gives {color.name}.")) else break
+    for _ in 0..2 {
+      if boxed_line(player.screen())?.result != named { _ = player.press(" ") }
+    }
+  }
+
+  expect player.look().contains("Solved!")
+}
+
+test "the menu highlights the level that Enter opens, and ticks only those that were won" {
+  var player = Player.new()
+  menu = player.press("nh q{down}")
+  expect menu.count("✓") == 1 and menu.contains("✓   2  Close the gap")
+  expect ui.highlighted_text(player.render()).trim() == "3  Move the stripe"
+  expect player.press("\r").contains("Level 3: Move the stripe")
+}
+
+fn Player.top_of_picture(edit self) -> List<Color> { @screen().picture(12, 4, 68, 1)[0] }
+
+test "in the playground, s changes only the start, and x only the table" {
+  var player = Player.new()
+  _ = player.press("w")
+  expect player.top_of_picture().count(color => color == :gold) > 1
+  expect player.press("s").contains("Playground: Rule 204")
+  expect player.top_of_picture() == rule.single_seed(68)
+
+  var titles = Set<Text>()
+  for _ in 0..10 {
+    titles.add(player.press("x").lines()[0])
+    expect player.top_of_picture() == rule.single_seed(68)
+  }
+
+  expect titles.size > 2
+  _ = player.press("s")
+  expect player.top_of_picture().count(color => color == :gold) > 1
+  expect player.press(each("q", "w", "\x1b")).contains("Level 1: Dust")
+}
