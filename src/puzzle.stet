@@ -67,8 +67,14 @@ pub fn Puzzle.selected_entry(self) -> Entry? {
 
   spec palette = @attempt.level.palette
   spec start = @attempt.level.examples[@spot.example].start
+
+  // The cell's left parent is in the palette,
   proof rule.history_keeps_to(palette, @attempt.rule, start, @spot.step - 1, @spot.column - 1)
+
+  // and so is the one above it,
   proof rule.history_keeps_to(palette, @attempt.rule, start, @spot.step - 1, @spot.column)
+
+  // and the right one.
   proof rule.history_keeps_to(palette, @attempt.rule, start, @spot.step - 1, @spot.column + 1)
   match @side {
     :rule_table => @entry

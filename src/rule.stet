@@ -95,7 +95,6 @@ pub fn Rule.differences(self, other: Rule) -> List<Entry> {
 pub fn Rule.keeps_to(self, palette: Palette, original: Rule) -> Bool {
   claim result == is_within(self, palette, original)
 
-  prove every entry: Entry { all_entries[entry.slot()] == entry }
   all_entries.all(entry => {
     if palette.has_entry(entry) {
       palette.has(@color(entry))
