@@ -11,6 +11,8 @@
 3. Every level can be won within its allowance, and none is won before I touch it.
 4. The cell that I select takes me to the entry that really produced it.
 5. I never have more edits than the allowance, and I can always take one back.
+6. What I see is the truth: the colors, the marks and the lesson all come from my table.
+7. My table changes only when I change an entry, put one back, undo or reset.
 
 ## Other rules that a player would notice
 - Only an example's last row is compared with its target, and examples may differ in width and in steps.
@@ -20,8 +22,9 @@
 - All levels are open from the start, and the first follows the last. Each keeps its table and its undos until the program ends.
 - A level keeps its tick in the menu once it has been won, even with hints, and even if its table is changed afterward.
 - A reset can be undone.
-- A level's own lesson is shown if the player's histories are the known solution's. Any other win counts just the same, and gets a lesson that's true of it.
+- A level's own lesson is shown if the player's histories are the known solution's. Any other win counts just the same, and gets a second lesson that's true of it.
 - A hint leads toward the known solution, so it may ask for an edit to be changed that was on the way to another one.
 - The playground works on a copy of the table, which is dropped on leaving. Its picture has no selectable cells.
 - In a window that's too small, only q and Ctrl-C work, and both quit.
-- Without colors, gold is solid and blue is shaded. The playground's picture doesn't tell them apart then.
+- A random rule in the playground leaves empty space empty.
+- Without colors, gold is solid and blue is shaded, and the cursor hides its cell's color. The playground's picture shows both as solid then.
