@@ -121,6 +121,12 @@ test "q quits from the menu at any size" {
   expect player.session.has_quit()
 }
 
+test "q quits from a window that's too small, with Caps Lock on" {
+  var player = Player.new((79, 24))
+  _ = player.press("Q")
+  expect player.session.has_quit()
+}
+
 test "a click selects a cell or an entry, and a click on a result changes it" {
   // The stage's corner is at (10, 3).
   var player = Player.new((100, 30))
