@@ -1,4 +1,5 @@
 // A Session runs the view with no terminal.
+import clock { FakeRandom }
 import ./levels
 import ./puzzle { Spot }
 import ./rule { Color, Entry }
@@ -492,4 +493,38 @@ test "in the playground, s changes only the start, and x only the table" {
   _ = player.press("s")
   expect player.top_of_picture().count(color => color == :gold) > 1
   expect player.press(each("q", "w", "\x1b")).contains("Level 1: Dust")
+}
+
+type Place = menu | level | history | playground | small_window
+
+// The player has an edit to take back, so that every key has something to do.
+fn Player.at(place: Place) -> Player {
+  var player = Player.new()
+  player.game.open_level(7)
+  _ = player.press("h ")
+  match place {
+    :menu => _ = player.press("q")
+    :level => {}
+    :history => _ = player.press("\t")
+    :playground => _ = player.press("w")
+    :small_window => player.session.resize((79, 24))
+  }
+
+  _ = player.look()
+  player
+}
+
+// Returns what the player sees after these keys, or none if the game has ended.
+fn outcome(place: Place, keys: Str) -> Text? {
+  with Random = FakeRandom.new() {
+    var player = Player.at(place)
+    text = player.press(keys)
+    if player.session.has_quit() { none } else { text }
+  }
+}
+
+test "Caps Lock makes no difference to any letter, anywhere" {
+  place = each(Place.all)
+  letter = "{each("abcdefghijklmnopqrstuvwxyz".char_list())}"
+  expect outcome(place, letter.upper_ascii()) == outcome(place, letter)
 }
