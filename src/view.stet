@@ -27,7 +27,7 @@ pub fn show(edit game: App, has_colors: Bool) {
 // The game's keys are off meanwhile, since the player couldn't see what they did.
 fn ask_for_room() {
   ui.text("Make the window at least {layout.columns} by {layout.rows}, or press q to quit.")
-  if ui.is_pressed(:char('q')) { ui.quit() }
+  if ui.is_pressed(:char('q')) or ui.is_pressed(:char('Q')) { ui.quit() }
 }
 
 fn stage(game: App, has_colors: Bool) -> Frame {
