@@ -528,3 +528,7 @@ test "Caps Lock makes no difference to any letter, anywhere" {
   letter = "{each("abcdefghijklmnopqrstuvwxyz".char_list())}"
   expect outcome(place, letter.upper_ascii()) == outcome(place, letter)
 }
+
+test "Backspace puts an entry back on a terminal that sends it as Ctrl-H" {
+  expect screen_after(" \x08").contains("Edits used: 0 of 1")
+}
