@@ -532,3 +532,16 @@ test "Caps Lock makes no difference to any letter, anywhere" {
 test "Backspace puts an entry back on a terminal that sends it as Ctrl-H" {
   expect screen_after(" \x08").contains("Edits used: 0 of 1")
 }
+
+test "a key does the same however the terminal sends it" {
+  place = each(Place.all)
+  (usual, other) = each(
+    (up, "\x1bOA"),
+    (down, "\x1bOB"),
+    (right, "\x1bOC"),
+    (left, "\x1bOD"),
+    ("\r", "\x1bOM"),
+    (backspace, "\x08"),
+  )
+  expect outcome(place, other) == outcome(place, usual)
+}
