@@ -15,6 +15,8 @@ pub fn handle(edit game: App, event: Event, corner: (Int, Int)) -> Bool {
 
   match event {
     :key(pressed, :plain) => handle_key(edit game, pressed)
+    // Some terminals send this for Backspace.
+    :key(:char('h'), :ctrl) => handle_key(edit game, :backspace)
     :mouse(mouse) if mouse.act == :press(:left) => {
       handle_click(edit game, mouse.column - corner.0, mouse.row - corner.1)
       true
