@@ -68,3 +68,11 @@ test "the playground splits a character between gold and blue only if there are 
   text = frame_after(sorting_keys + "w").text()
   expect text.contains("Playground") and text.contains("▀") == has_colors
 }
+
+test "Alt-Space in the playground leaves the puzzle as it was" {
+  expect frame_after("\r\t w\x1b q").text().contains("Solved!")
+}
+
+test "Alt-Q in a level doesn't end the game" {
+  expect frame_after("\r\t \x1bq").text().contains("Solved!")
+}
