@@ -42,6 +42,7 @@ test "it says so if there's no terminal" {
 // Returns what's on the terminal after these keys, just before the program gives it back.
 fn frame_after(keys: Str) -> Frame {
   run_as_written()
+  Stdout.out.clear()
   Stdin.after(1s, keys)
   Stdin.after(2s, "\x03")
   expect main() == 130
@@ -75,4 +76,11 @@ test "Alt-Space in the playground leaves the puzzle as it was" {
 
 test "Alt-Q in a level doesn't end the game" {
   expect frame_after("\r\t \x1bq").text().contains("Solved!")
+}
+
+test "no key does anything while Alt is held, on any screen" {
+  // These go to the menu, to a level that's been won, and to its playground with a single cell.
+  before = each("", "\r\t ", "\r\t ws")
+  key = each("\t\r\x7f abcdefghijklmnopqrstuvwxyz".char_list())
+  expect frame_after("{before}\x1b{key}").text() == frame_after(before).text()
 }
