@@ -84,3 +84,7 @@ test "no key does anything while Alt is held, on any screen" {
   key = each("\t\r\x7f abcdefghijklmnopqrstuvwxyz".char_list())
   expect frame_after("{before}\x1b{key}").text() == frame_after(before).text()
 }
+
+test "Esc by itself goes back to the menu" {
+  expect frame_after("\r\t \x1b").text().contains("1 of 12 solved")
+}

@@ -40,7 +40,7 @@ fn Player.screen(edit self) -> Screen { Screen.new(@render()) }
 
 // Returns the text on the screen after these keys are typed.
 fn Player.press(edit self, keys: Str) -> Text {
-  @session.send_keys(keys, uses_alt: false)
+  @session.send_keys(keys)
   @look()
 }
 
@@ -176,7 +176,8 @@ test "the menu explains the game, and opens any level by key or click" {
   var player = Player.at_menu()
   expect player.look().contains("entry made it.") and player.look().contains("0 of 12 solved")
   expect player.press("{down}{down}\r").contains("Level 3: Move the stripe")
-  expect player.press("\x1b{up}{up}{up} ").contains("Level 12: Take away")
+  _ = player.press("\x1b")
+  expect player.press("{up}{up}{up} ").contains("Level 12: Take away")
   _ = player.press("q")
   expect player.click(8, 21).contains("WRITE THE LOCAL RULE")
   expect player.click(8, 13).contains("Level 5: Rush hour")
