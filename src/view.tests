@@ -546,3 +546,11 @@ test "a key does the same however the terminal sends it" {
   )
   expect outcome(place, other) == outcome(place, usual)
 }
+
+test "a double click on a level's name doesn't use up its edit" {
+  var player = Player.at_menu()
+  _ = player.click(8, 10)
+  player.session.advance(150ms)
+  level = player.click(8, 10)
+  expect level.contains("Level 2: Close the gap") and level.contains("Edits used: 0 of 1")
+}
