@@ -554,3 +554,25 @@ test "a double click on a level's name doesn't use up its edit" {
   level = player.click(8, 10)
   expect level.contains("Level 2: Close the gap") and level.contains("Edits used: 0 of 1")
 }
+
+test "a double click on any part of any level's name just opens it" {
+  var player = Player.at_menu()
+  (column, row) = (each(0..25), each(9..21))
+  _ = player.click(column, row)
+  opened = copy player.game.puzzles
+  expect player.game.screen is :puzzle and player.game.current == row - 9
+  for pause in [0ms, 150ms, 300ms] {
+    player.session.advance(pause)
+    _ = player.click(column, row)
+    expect player.game.puzzles == opened
+  }
+}
+
+test "clicks work soon after a level is opened by one, and a quick second click counts there" {
+  var player = Player.at_menu()
+  player.session.advance(each(0s, 1m))
+  _ = player.click(8, 9)
+  player.session.advance(500ms)
+  expect player.click(8, 14).contains("Solved!")
+  expect player.click(8, 14).contains("Edits used: 0 of 1")
+}
