@@ -5,6 +5,8 @@ import ./app { App }
 import ./layout
 import ./puzzle { Command }
 
+const double_click_time = 500ms
+
 // Returns false if the event means nothing here. `corner` is where the stage is on the terminal.
 pub fn handle(edit game: App, event: Event, corner: (Int, Int)) -> Bool {
   // Only the level that's on the screen can change, so the menu and the playground change none.
@@ -36,6 +38,7 @@ fn handle_key(edit game: App, pressed: Key) -> Bool {
 }
 
 fn handle_click(edit game: App, column: Int, row: Int) {
+  if ui.elapsed() < game.ignores_clicks_until { return }
   match game.screen {
     :menu => menu_click(edit game, column, row)
     :puzzle => puzzle_click(edit game, column, row)
@@ -57,7 +60,12 @@ fn menu_key(edit game: App, key: Key) -> Bool {
 
 fn menu_click(edit game: App, column: Int, row: Int) {
   index = row - layout.menu_row
-  if 0 <= column < layout.menu_width and 0 <= index < game.puzzles.size { game.open_level(index) }
+  if 0 <= column < layout.menu_width and 0 <= index < game.puzzles.size {
+    game.open_level(index)
+
+    // The level's table is now under the pointer, and a double click mustn't change it.
+    game.ignores_clicks_until = ui.elapsed() + double_click_time
+  }
 }
 
 // Only the menu quits, so that one stray key can't lose the player's tables.
