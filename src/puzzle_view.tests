@@ -61,6 +61,7 @@ fn expect_histories(screen: Screen, shown: Puzzle) {
     for step, cells in seen.rows {
       for column, cell in cells {
         expect cell.color is none or cell.color == rows[step][column]
+        expect cell.mark == expected_mark(shown, rows, Spot { example: index, step, column })
       }
     }
 
