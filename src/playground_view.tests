@@ -33,3 +33,10 @@ test "the picture is the history of the table beside it, on every terminal" {
     if terminal == :no_color and color == :blue { Color.gold } else { color }
   }))
 }
+
+test "without colors, gold and blue look different in the picture" {
+  var frame = paint.blank((80, 24))
+  draw(edit frame, Playground.new(Attempt.new(levels.all[7]), 1), has_colors: false)
+  top = frame.text().lines()[4].char_list()[34..]
+  expect top.has('█') and top.has('▒')
+}

@@ -129,3 +129,9 @@ test "the screen follows any edits" (level_choice: u8, pokes: Pokes) {
     expect_drawn(shown, Screen.new(drawn(shown)))
   }
 }
+
+test "without colors, the selected cell's color can still be read" {
+  var shown = Puzzle.new(levels.all[7])
+  shown.apply(:select_cell(Spot { example: 0, step: 0, column: 5 }))
+  expect screen_reader.on_terminal(drawn(shown), :no_color).histories()[0].rows[0][5].color == :blue
+}
