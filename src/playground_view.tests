@@ -1,7 +1,6 @@
 import colors { ColorSupport }
 import ./attempt { Attempt }
 import ./levels
-import ./rule { Color }
 import ./screen_reader { Screen }
 
 fn seen_on(terminal: ColorSupport, shown: Playground) -> Screen {
@@ -26,12 +25,13 @@ test "the picture is the history of the table beside it, on every terminal" {
     }
   }
 
-  // Without colors, the picture has the same shape.
   terminal = each(screen_reader.terminals)
-  seen = seen_on(terminal, shown).picture(left, 4, 80 - left, 36)
-  expect seen == rows.map(row => row.map(color => {
-    if terminal == :no_color and color == :blue { Color.gold } else { color }
-  }))
+  seen = seen_on(terminal, shown)
+  if terminal == :no_color and shown.palette == :three_colors {
+    expect seen.textured_picture(left, 4, 80 - left, 18) == rows[..18]
+  } else {
+    expect seen.picture(left, 4, 80 - left, 36) == rows
+  }
 }
 
 test "without colors, gold and blue look different in the picture" {

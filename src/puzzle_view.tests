@@ -60,7 +60,7 @@ fn expect_histories(screen: Screen, shown: Puzzle) {
     expect seen.rows.map(cells => cells.size) == rows.map(row => row.size)
     for step, cells in seen.rows {
       for column, cell in cells {
-        expect cell.color is none or cell.color == rows[step][column]
+        expect cell.color == rows[step][column]
         expect cell.mark == expected_mark(shown, rows, Spot { example: index, step, column })
       }
     }
@@ -101,7 +101,7 @@ test "every level shows its table, histories and goals in their colors, on every
 
 test "gold closes a gap from the left, and blue from the right" {
   screen = screen_reader.on_terminal(drawn(solved(7)), each(screen_reader.terminals))
-  expect screen.histories()[0].rows[..3].map(cells => cells.filter_map(cell => cell.color))
+  expect screen.histories()[0].rows[..3].map(cells => cells.map(cell => cell.color))
     == ["G....B", "GG..BB", "GGGBBB"].map(row => rule.parse_row(row))
 }
 

@@ -97,8 +97,7 @@ pub fn Screen.expect_legible(self) {
   }
 }
 
-// The color is none if the cursor hides it, as it does on a terminal with no colors.
-pub data Cell { color: Color?, mark: Text }
+pub data Cell { color: Color, mark: Text }
 
 fn Screen.cell(self, column: Int, row: Int) -> Cell? {
   (left, right) = (@glyph(column, row), @glyph(column + 1, row))
@@ -106,7 +105,8 @@ fn Screen.cell(self, column: Int, row: Int) -> Cell? {
     '·' => Cell { color: :empty, mark: if right.char == ' ' { "" } else { "{right.char}" } }
     '█' => Cell { color: :gold, mark: if right.char == '█' { "" } else { "{right.char}" } }
     '▒' => Cell { color: :blue, mark: if right.char == '▒' { "" } else { "{right.char}" } }
-    '[' => Cell { color: none, mark: "[{right.char}" }
+    '[' if @has_colors => Cell { color: left.fill(), mark: "[{right.char}" }
+    '[' => panic("the cursor hides its cell's color")
     else => return none
   }
 
@@ -123,9 +123,7 @@ fn Screen.cells(self, column: Int, row: Int) -> List<Cell> {
   cells
 }
 
-fn colors_of(cells: [Cell]) -> List<Color> {
-  cells.map(cell => cell.color else panic("the cursor is outside the histories"))
-}
+fn colors_of(cells: [Cell]) -> List<Color> { cells.map(cell => cell.color) }
 
 // The entry that a player would look up for the cell below this one.
 pub fn neighborhood(row: [Color], column: Int) -> Entry {
@@ -219,6 +217,24 @@ pub fn Screen.picture(self, left: Int, top: Int, columns: Size, rows: Size) -> L
       Color.gold
     } else {
       :empty
+    }
+  }))
+}
+
+// Reads a picture that has a character for each cell, as it needs for three colors if none show.
+pub fn Screen.textured_picture(
+  self,
+  left: Int,
+  top: Int,
+  columns: Size,
+  rows: Size,
+) -> List<List<Color>> {
+  List.filled_by(rows, row => List.filled_by(columns, column => {
+    match @glyph(left + column, top + row).char {
+      ' ' => Color.empty
+      '█' => :gold
+      '▒' => :blue
+      else => panic("that isn't one cell's texture")
     }
   }))
 }

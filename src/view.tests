@@ -262,7 +262,7 @@ test "a click on any cell that's shown boxes the entry for the three cells above
   _ = player.press("h h ")
   histories = player.screen().histories()
   for index, history in histories {
-    rows = history.rows.map(cells => cells.filter_map(cell => cell.color))
+    rows = history.rows.map(cells => cells.map(cell => cell.color))
     for step, row in rows {
       for column, color in row {
         words = player.click(history.column + 2 * column + step % 2, history.row + step)
