@@ -29,4 +29,4 @@
 - The playground works on a copy of the table, which is dropped on leaving. Its picture has no selectable cells.
 - In a window that's too small, only q and Ctrl-C work, and both quit.
 - A random rule in the playground leaves empty space empty.
-- Without colors, gold is solid and blue is shaded, and the cursor hides its cell's color. The playground's picture shows both as solid then.
+- Without colors, gold is solid, blue is shaded, and the cursor is `<`. A three-color playground then shows half as many rows.

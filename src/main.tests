@@ -88,3 +88,10 @@ test "no key does anything while Alt is held, on any screen" {
 test "Esc by itself goes back to the menu" {
   expect frame_after("\r\t \x1b").text().contains("1 of 12 solved")
 }
+
+test "the cursor leaves its cell's texture in sight if there are no colors" {
+  Env.vars["TERM"] = "xterm"
+  (name, value) = each(("NO_COLOR", "1"), ("TERM", "dumb"))
+  Env.vars[name] = value
+  expect frame_after("\r\t").text().contains("█<")
+}

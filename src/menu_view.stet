@@ -17,14 +17,14 @@ const picture_column = 28
 const picture =
   Rule.still().with_changes("G..>G ..G>G GG.>. GGG>.").history(rule.single_seed(51), 23)
 
-pub fn draw(edit frame: Frame, game: App, has_colors: Bool) {
+pub fn draw(edit frame: Frame, game: App) {
   frame.put(1, 0, "WRITE THE LOCAL RULE", Style {
     ..paint.strong,
     color: paint.shade(:gold, false),
   })
 
   paint.paragraph(edit frame, 2, [Run { text: instructions, style: paint.plain }])
-  paint.picture(edit frame, picture_column, layout.menu_row, picture, has_colors)
+  paint.picture(edit frame, picture_column, layout.menu_row, picture)
 
   for index, listed in game.puzzles {
     row = layout.menu_row + index

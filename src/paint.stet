@@ -29,6 +29,12 @@ table texture(color: Color) -> Str {
   :blue  => "▒▒"
 }
 
+table small_texture(color: Color) -> Str {
+  :empty => " "
+  :gold  => "█"
+  :blue  => "▒"
+}
+
 // Draws a cell. A mark of one character covers its right half, and a mark of two covers all of it.
 pub fn cell(edit frame: Frame, column: Int, row: Int, color: Color, mark: Str = "") {
   background = shade(color, (column / layout.cell_width + row) % 2 == 1)
@@ -41,8 +47,9 @@ pub fn cell(edit frame: Frame, column: Int, row: Int, color: Color, mark: Str = 
   frame.put(mark_column, row, mark, Style { color: ink, background, bold: true })
 }
 
-// Draws an even number of rows with small cells, two to a character.
-pub fn picture(edit frame: Frame, left: Int, top: Int, rows: [Row], has_colors: Bool) {
+// Draws an even number of rows with small cells, two to a character. It takes a terminal with
+// colors to tell gold from blue here.
+pub fn picture(edit frame: Frame, left: Int, top: Int, rows: [Row]) {
   for line in 0..rows.size / 2 {
     for column, upper in rows[2 * line] {
       lower = rows[2 * line + 1][column]
@@ -52,12 +59,21 @@ pub fn picture(edit frame: Frame, left: Int, top: Int, rows: [Row], has_colors: 
         (:empty, :empty) => (" ", upper, lower)
         (:empty, _) => ("▄", lower, upper)
         (_, :empty) => ("▀", upper, lower)
-        _ if upper == lower or not has_colors => ("█", upper, lower)
+        _ if upper == lower => ("█", upper, lower)
         else => ("▀", upper, lower)
       }
 
       style = Style { color: shade(ink, true), background: shade(paper, true) }
       frame.put(left + column, top + line, glyph, style)
+    }
+  }
+}
+
+// Draws rows with one cell to a character, which needs no colors.
+pub fn textured_picture(edit frame: Frame, left: Int, top: Int, rows: [Row]) {
+  for line, row in rows {
+    for column, color in row {
+      frame.put(left + column, top + line, small_texture(color), plain)
     }
   }
 }

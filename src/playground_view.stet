@@ -23,9 +23,12 @@ pub fn draw(edit frame: Frame, shown: Playground, has_colors: Bool) {
   table_view.draw_box(edit frame, shown.palette, shown.entry, paint.strong)
 
   left = layout.table_width(shown.palette) + 1
-  row_count = 2 * (layout.status_row - layout.heading_row)
-  rows = shown.history(layout.columns - left, row_count - 1)
-  paint.picture(edit frame, left, layout.heading_row, rows, has_colors)
+  (width, lines) = (layout.columns - left, layout.status_row - layout.heading_row)
+  if has_colors or shown.palette == :two_colors {
+    paint.picture(edit frame, left, layout.heading_row, shown.history(width, 2 * lines - 1))
+  } else {
+    paint.textured_picture(edit frame, left, layout.heading_row, shown.history(width, lines - 1))
+  }
 
   paint.status(
     edit frame,

@@ -6,7 +6,7 @@ import ./paint
 import ./puzzle { Notice, Puzzle, Spot }
 import ./table_view
 
-pub fn draw(edit frame: Frame, shown: Puzzle, number: Int) {
+pub fn draw(edit frame: Frame, shown: Puzzle, number: Int, has_colors: Bool) {
   attempt = shown.attempt
   played = attempt.level
   draw_header(edit frame, shown, number)
@@ -16,7 +16,7 @@ pub fn draw(edit frame: Frame, shown: Puzzle, number: Int) {
   }
 
   for example in 0..played.examples.size {
-    draw_history(edit frame, shown, example)
+    draw_history(edit frame, shown, example, has_colors)
     draw_target(edit frame, shown, example)
   }
 
@@ -63,13 +63,13 @@ fn draw_header(edit frame: Frame, shown: Puzzle, number: Int) {
   paint.paragraph(edit frame, layout.task_row, message)
 }
 
-fn draw_history(edit frame: Frame, shown: Puzzle, example: Size) {
+fn draw_history(edit frame: Frame, shown: Puzzle, example: Size, has_colors: Bool) {
   // Whatever is painted is a true cell of this history, in its own place.
   claim before paint.cell(_, x, y, color, text) {
     any spot: Spot, mark: Mark? {
       spot.example == example
         and (x, y) == layout.cell_position(shown.attempt.level, spot)
-        and text == symbol(mark)
+        and text == symbol(mark, has_colors)
         and marked_history.is_truthful(marked_history.Cell { color, mark }, shown, spot)
     }
   }
@@ -81,18 +81,20 @@ fn draw_history(edit frame: Frame, shown: Puzzle, example: Size) {
   for step, cells in marked_history.rows(shown, example) {
     for column, cell in cells {
       (x, y) = layout.cell_position(played, Spot { example, step, column })
-      paint.cell(edit frame, x, y, cell.color, symbol(cell.mark))
+      paint.cell(edit frame, x, y, cell.color, symbol(cell.mark, has_colors))
     }
   }
 }
 
-table symbol(mark: Mark?) -> Str {
-  none                       => ""
-  some(:cursor)              => "[]"
-  some(:left_parent)         => "↘"
-  some(:middle_parent)       => "↓"
-  some(:right_parent)        => "↙"
-  some(:from_selected_entry) => "•"
+// Without colors, a mark has to leave half of its cell's texture in sight.
+table symbol(mark: Mark?, has_colors: Bool) -> Str {
+  none                       | _     => ""
+  some(:cursor)              | true  => "[]"
+  some(:cursor)              | false => "<"
+  some(:left_parent)         | _     => "↘"
+  some(:middle_parent)       | _     => "↓"
+  some(:right_parent)        | _     => "↙"
+  some(:from_selected_entry) | _     => "•"
 }
 
 fn draw_target(edit frame: Frame, shown: Puzzle, example: Size) {

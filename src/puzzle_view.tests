@@ -1,14 +1,19 @@
 // These tests read the drawn level back, and compare it with a plain version of the game's rules.
+import colors { ColorSupport }
 import ./entry_grid { Direction }
 import ./levels
 import ./puzzle { Command }
 import ./rule { Entry, Row }
 import ./screen_reader { Screen, neighborhood }
 
-fn drawn(shown: Puzzle) -> Frame {
+fn drawn(shown: Puzzle, has_colors: Bool = true) -> Frame {
   var frame = paint.blank((80, 24))
-  draw(edit frame, shown, 1)
+  draw(edit frame, shown, 1, has_colors)
   frame
+}
+
+fn seen_on(terminal: ColorSupport, shown: Puzzle) -> Screen {
+  screen_reader.on_terminal(drawn(shown, has_colors: terminal != :no_color), terminal)
 }
 
 // Works out a history from the table that's on the screen, as a player could by hand.
@@ -37,10 +42,13 @@ fn expect_table(screen: Screen, shown: Puzzle) {
 }
 
 // The cursor and the arrows above it cover any •.
-fn expected_mark(shown: Puzzle, rows: [Row], spot: Spot) -> Text {
+fn expected_mark(shown: Puzzle, rows: [Row], spot: Spot, has_colors: Bool) -> Text {
   cursor = shown.spot
   if shown.side == :histories and spot.example == cursor.example {
-    if spot == cursor { return "[]" }
+    if spot == cursor {
+      return if has_colors { "[]" } else { "<" }
+    }
+
     if spot.step + 1 == cursor.step and (spot.column - cursor.column).abs() <= 1 {
       return ["↘", "↓", "↙"][spot.column + 1 - cursor.column]
     }
@@ -61,7 +69,8 @@ fn expect_histories(screen: Screen, shown: Puzzle) {
     for step, cells in seen.rows {
       for column, cell in cells {
         expect cell.color == rows[step][column]
-        expect cell.mark == expected_mark(shown, rows, Spot { example: index, step, column })
+        spot = Spot { example: index, step, column }
+        expect cell.mark == expected_mark(shown, rows, spot, screen.has_colors)
       }
     }
 
@@ -93,14 +102,11 @@ test "every level shows its table, histories and goals in their colors, on every
   index = each(0..levels.all.size)
   var shown = if each(false, true) { solved(index) } else { Puzzle.new(levels.all[index]) }
   shown.apply(:switch_side)
-  frame = drawn(shown)
-  for terminal in screen_reader.terminals {
-    expect_drawn(shown, screen_reader.on_terminal(frame, terminal))
-  }
+  for terminal in screen_reader.terminals { expect_drawn(shown, seen_on(terminal, shown)) }
 }
 
 test "gold closes a gap from the left, and blue from the right" {
-  screen = screen_reader.on_terminal(drawn(solved(7)), each(screen_reader.terminals))
+  screen = seen_on(each(screen_reader.terminals), solved(7))
   expect screen.histories()[0].rows[..3].map(cells => cells.map(cell => cell.color))
     == ["G....B", "GG..BB", "GGGBBB"].map(row => rule.parse_row(row))
 }
@@ -133,5 +139,5 @@ test "the screen follows any edits" (level_choice: u8, pokes: Pokes) {
 test "without colors, the selected cell's color can still be read" {
   var shown = Puzzle.new(levels.all[7])
   shown.apply(:select_cell(Spot { example: 0, step: 0, column: 5 }))
-  expect screen_reader.on_terminal(drawn(shown), :no_color).histories()[0].rows[0][5].color == :blue
+  expect seen_on(:no_color, shown).histories()[0].rows[0][5].color == :blue
 }

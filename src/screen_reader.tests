@@ -10,7 +10,7 @@ pub const terminals: List<ColorSupport> = [:true_color, :ansi256, :ansi16, :no_c
 
 data Glyph { char: Char, style: Style = Style {} }
 
-pub type Screen { glyphs: List<List<Glyph>>, has_colors: Bool }
+pub type Screen { glyphs: List<List<Glyph>>, pub readonly has_colors: Bool }
 
 // Returns what a terminal of this kind shows after it's sent the frame.
 pub fn on_terminal(frame: Frame, terminal: ColorSupport) -> Screen {

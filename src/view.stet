@@ -33,8 +33,8 @@ fn ask_for_room() {
 fn stage(game: App, has_colors: Bool) -> Frame {
   var frame = paint.blank((layout.columns, layout.rows))
   match game.screen {
-    :menu => menu_view.draw(edit frame, game, has_colors)
-    :puzzle => puzzle_view.draw(edit frame, game.puzzle(), game.current + 1)
+    :menu => menu_view.draw(edit frame, game)
+    :puzzle => puzzle_view.draw(edit frame, game.puzzle(), game.current + 1, has_colors)
     :playground(shown) => playground_view.draw(edit frame, shown, has_colors)
   }
 
