@@ -47,13 +47,13 @@ fn cursor_mark(shown: Puzzle, spot: Spot) -> Mark? {
   claim (result == :cursor) == (shown.side == :histories and spot == shown.spot)
   claim result != :from_selected_entry
 
-  // The arrows cover only the selected cell's parents.
-  claim if result is not none and result != :cursor {
-    shown.side == :histories
-      and spot.example == shown.spot.example
-      and spot.step == shown.spot.step - 1
-      and -1 <= spot.column - shown.spot.column <= 1
-  }
+  // Each of the selected cell's parents has its own arrow, and no other cell has one.
+  spec is_above = shown.side == :histories
+    and spot.example == shown.spot.example
+    and spot.step == shown.spot.step - 1
+  claim (result == :left_parent) == (is_above and spot.column == shown.spot.column - 1)
+  claim (result == :middle_parent) == (is_above and spot.column == shown.spot.column)
+  claim (result == :right_parent) == (is_above and spot.column == shown.spot.column + 1)
 
   cursor = shown.spot
   if shown.side != :histories or spot.example != cursor.example { return none }

@@ -109,12 +109,15 @@ spec fn has_obeyed(before: Puzzle, command: Command, after: Attempt) -> Bool {
 }
 
 // If the history has a cell next to `from` in that direction, the cursor is now on it.
-spec fn is_one_move(played: Level, from: Spot, direction: Direction, to: Spot) -> Bool {
+spec fn is_one_move(played: Level, from: Spot, direction: Direction, after: Puzzle) -> Bool {
   example = played.examples.get(from.example) else return false
   step = from.step + direction.rows
   column = from.column + direction.columns
   if 0 <= step <= example.steps and 0 <= column < example.start.size {
-    to.example == from.example and to.step == step and to.column == column
+    after.side == :histories
+      and after.spot.example == from.example
+      and after.spot.step == step
+      and after.spot.column == column
   }
 }
 
@@ -138,7 +141,7 @@ pub fn Puzzle.apply(edit self, command: Command) {
   }
 
   claim if command is :move(direction) and old @side == :histories {
-    is_one_move(@attempt.level, old @spot, direction, @spot)
+    is_one_move(@attempt.level, old @spot, direction, self)
   }
 
   claim if command == :switch_side {
