@@ -21,6 +21,11 @@ test "q quits, and the terminal is put back" {
   expect Stdout.out.contains("Solved!")
 }
 
+test "the terminal is asked to report clicks, and a click opens a level" {
+  expect frame_after("\x1b[<0;9;14M").text().contains("Level 5: Rush hour")
+  expect Stdout.out.contains("?1006h")
+}
+
 test "Ctrl-C isn't a success" {
   run_as_written()
   Stdin.after(1s, "\x03")

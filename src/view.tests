@@ -217,7 +217,7 @@ test "Triangles won by Rule 122 is called that in the lesson and in the playgrou
   player.game.open_level(5)
   rule_90 = player.press("h h h h ")
   expect rule_90.contains("Solved! This is Rule 90")
-  expect player.press("w").contains("Playground: Rule 90")
+  expect player.press("w").lines()[0].trim() == "Playground: Rule 90"
 
   // This is the result of gold, empty, gold.
   _ = player.press("q")
@@ -575,4 +575,41 @@ test "clicks work soon after a level is opened by one, and a quick second click 
   player.session.advance(500ms)
   expect player.click(8, 14).contains("Solved!")
   expect player.click(8, 14).contains("Edits used: 0 of 1")
+}
+
+// The two lines below the title, as one text.
+fn message_on(screen: Str) -> Text {
+  screen.lines()[1..3].map(line => line.trim()).join(" ").trim()
+}
+
+test "every level shows its task, and its lesson only once it's won" {
+  index = each(0..levels.all.size)
+  played = levels.all[index]
+  var player = Player.new()
+  player.game.open_level(index)
+  expect message_on(player.look()) == played.task
+  while player.press("h").contains("Hint") { _ = player.press(" ") }
+  expect message_on(player.look()) == "Solved! {played.lesson}"
+}
+
+test "the status line describes the boxed entry, and the help says where Tab goes" {
+  (keys, status, help) = each(
+    (
+      "{down} ",
+      "This entry: empty between empty and gold becomes gold. It made each • cell.",
+      "Tab cells",
+    ),
+    ("\t", "Made by the boxed entry: gold between empty and empty stays gold.", "Tab table"),
+    ("w", "This entry: empty between empty and empty stays empty.", "x random rule"),
+    ("w{down}{down} ", "This entry: empty between gold and empty becomes gold.", "x random rule"),
+  )
+  lines = screen_after(keys).lines()
+  expect lines[22].trim() == status and lines[23].contains(help)
+}
+
+test "a click beside the menu's list opens nothing" {
+  var player = Player.at_menu((100, 30))
+  before = player.look()
+  (column, row) = each((9, 12), (35, 12), (20, 11), (20, 24))
+  expect player.click(column, row) == before
 }
