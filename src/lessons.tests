@@ -160,3 +160,24 @@ test "a table is said to do arithmetic only if it cancels as the known one does"
   expect not subtracts(lucky, 4, 1)
   expect not lesson_of(entered(played, lucky)).contains("arithmetic")
 }
+
+test "a spare edit that keeps the arithmetic lesson keeps the arithmetic" {
+  played = titled("Take away")
+  expect played.allowance == played.solution.distance(played.starting_rule) + 1
+
+  var praised = Set<Rule>()
+  for entry in played.palette.entries() {
+    for color in Color.all {
+      tried = played.solution.changed(entry, color)
+      if entered(played, tried).lesson() == played.lesson { praised.add(tried) }
+    }
+  }
+
+  // The known solution's histories leave ten entries unused, and each has two other colors.
+  expect praised.size == 21
+  for tried in praised {
+    for blues in 0..=6 {
+      for golds in 0..=blues { expect subtracts(tried, blues, golds) }
+    }
+  }
+}
