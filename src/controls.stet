@@ -108,7 +108,7 @@ fn puzzle_click(edit game: App, column: Int, row: Int) {
 }
 
 fn playground_key(edit game: App, key: Key) -> Bool {
-  :playground(playground) = edit game.screen else return false
+  :playground(playground) = edit game.screen else panic("the playground isn't open")
   match key {
     :up => playground.move(:up)
     :down => playground.move(:down)
@@ -125,7 +125,7 @@ fn playground_key(edit game: App, key: Key) -> Bool {
 }
 
 fn playground_click(edit game: App, column: Int, row: Int) {
-  :playground(playground) = edit game.screen else return
+  :playground(playground) = edit game.screen else panic("the playground isn't open")
   playground.entry = layout.entry_at(playground.palette, column, row) else return
   if layout.is_result_column(column) { playground.change() }
 }
