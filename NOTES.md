@@ -1,7 +1,7 @@
 # Notes
 
 ## Open questions about the spec
-- **May the player go over the allowance?** The spec gives each level an allowance, and also says that any table that meets the targets wins. Here the allowance is a limit on editing: a change that would pass it is refused. Winning looks only at the endings.
+- **May the player go over the allowance?** The spec gives each level an allowance, and also says that any table that meets the targets wins. Here the allowance is a limit on editing: a change that would pass it is refused. Winning looks only at the endings. It matters in levels 8 to 11, and perhaps 12, where some tables that meet every target need one edit too many, and so can't be entered. The alternative is to allow any edit, and show the allowance as a score to beat.
 - **What is an edit?** Here it's an entry that differs from the level's starting table, and not a key press. Putting an entry back refunds it, so trying things out costs nothing.
 - **What's beyond the ends of a row?** Here it's always empty. Rows don't wrap around.
 
