@@ -1,22 +1,25 @@
 # Notes
 
 ## Open questions about the spec
-- **May the player go over the allowance?** The spec gives each level an allowance, and also says that any table that meets the targets wins. Here the allowance is a limit on editing: a change that would pass it is refused. Winning looks only at the endings. It matters in levels 8 to 11, and perhaps 12, where some tables that meet every target need one edit too many, and so can't be entered. The alternative is to allow any edit, and show the allowance as a score to beat.
-- **What is an edit?** Here it's an entry that differs from the level's starting table, and not a key press. Putting an entry back refunds it, so trying things out costs nothing.
-- **What's beyond the ends of a row?** Here it's always empty. Rows don't wrap around.
+None.
 
 ## Rules that must always hold
 1. All cells change together: my table and the row above decide each cell, and nothing else does.
 2. I win exactly when my one table gives every example its ending, whether or not it's the known solution.
-3. Every level can be won within its allowance, and none is won before I touch it.
+3. Every level, whoever made it, can be won within its allowance, and none is won before I touch it.
 4. The cell that I select takes me to the entry that really produced it.
 5. I never have more edits than the allowance, and I can always take one back.
 6. What I see is the truth: the colors, the marks and the lesson all come from my table.
 7. My table changes only when I change an entry, put one back, undo or reset.
+8. Nothing in the workshop changes a level's table or its undos.
+9. Once the game says that my puzzle is saved, it comes back exactly as I made it, whatever is kept afterward and however the game ends.
 
 ## Other rules that a player would notice
+- The allowance is a hard limit: a change that would pass it is refused. Winning looks only at the endings.
+- An edit is an entry that differs from the level's starting table, and not a key press.
+- Beyond the ends of a row, it's always empty. Rows don't wrap around.
 - Only an example's last row is compared with its target, and examples may differ in width and in steps.
-- A starting cell can be selected, but no entry made it, so none is boxed and nothing can be changed from there.
+- A starting cell can be selected, but no entry made it, so none is boxed and in a level nothing can be changed from there.
 - Changing an entry from a selected cell moves the cursor to the table, so that a second press changes the same entry. Tab goes back to the cell.
 - A click that opens a level makes the game ignore clicks for half a second, so that a double click doesn't change its table.
 - A key does nothing while Alt is held. Esc followed by another key within 50 ms counts as Alt.
@@ -30,3 +33,20 @@
 - In a window that's too small, only q and Ctrl-C work, and both quit.
 - A random rule in the playground leaves empty space empty.
 - Without colors, gold is solid, blue is shaded, and the cursor is `<`. A three-color playground then shows half as many rows.
+- Help lists the keys of the screen that it was opened from. The next key or click only closes it.
+
+### The workshop
+- It opens with the level's selection. A star marks each entry that doesn't leave its cell alone.
+- An example has 1 to 12 steps, and a row at least 3 cells. Together the rows have at most 30, or 21 with three colors. A change that's refused, or that changes nothing, takes no undo.
+- If the selected cell is removed, the nearest one in its example is selected.
+- Leaving asks first if the table, the rows or the steps differ from what the workshop opened with. Only y then leaves, and n or Esc stays.
+- A kept puzzle's goals are the last rows, and its starting table leaves every cell alone. Its known solution is the entries that differ from that table and produced some cell, and its allowance is their number. It's refused if the starting table wins.
+- A name has 1 to 18 printable ASCII characters, and no space at either end. Any other character, or a 19th, is refused as it's typed. Names may repeat.
+- Kept puzzles follow level 12, oldest first.
+
+### The file of puzzles
+- It's read at the start, so a game doesn't see what another keeps until then. A missing file has no puzzles.
+- A line that's damaged, or that the workshop couldn't have kept, stops the game from starting. That includes a solution with an entry that's listed twice, changes nothing or produces no cell.
+- Lines may end in CR LF, the last needs no ending, and a byte-order mark is skipped.
+- A save only adds a line. It fails if the file now has a bad line, since the puzzle wouldn't come back, or if another game holds the file for 5 seconds.
+- After a failed save, the workshop is as it was before k, and the menu has nothing new.
