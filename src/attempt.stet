@@ -1,4 +1,5 @@
 // The player's table for one level, and the edits that led to it.
+import ./board { Board }
 import ./level { Level }
 import ./rule { Color, Entry, Rule }
 
@@ -32,6 +33,12 @@ pub spec fn has_moved(before: Attempt, after: Attempt, next: Rule) -> Bool {
 // The latest change has been taken back, and the ones before it can still be undone.
 pub spec fn has_undone(before: Attempt, after: Attempt) -> Bool {
   before.earlier == after.earlier + [after.rule]
+}
+
+pub fn Attempt.board(self) -> Board {
+  claim result.palette == @level.palette and result.rule == @rule and result.seeds == @level.seeds()
+
+  Board { palette: @level.palette, rule: @rule, seeds: @level.seeds() }
 }
 
 pub fn Attempt.is_edited(self, entry: Entry) -> Bool {

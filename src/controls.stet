@@ -2,6 +2,7 @@
 import extra/term_ui as ui
 import extra/tui { Event, Key }
 import ./app { App }
+import ./cursor { Motion }
 import ./layout
 import ./puzzle { Command }
 
@@ -83,16 +84,22 @@ fn puzzle_key(edit game: App, key: Key) -> Bool {
 
 fn puzzle_command(key: Key) -> Command? {
   match key {
-    :up => :move(:up)
-    :down => :move(:down)
-    :left => :move(:left)
-    :right => :move(:right)
-    :tab => :switch_side
     :char(' ') | :enter => :change
     :backspace | :delete => :put_back
     :char('u') => :undo
     :char('r') => :reset
     :char('h') => :hint
+    else => :go(try motion(key))
+  }
+}
+
+fn motion(key: Key) -> Motion? {
+  match key {
+    :up => :move(:up)
+    :down => :move(:down)
+    :left => :move(:left)
+    :right => :move(:right)
+    :tab => :switch_side
     else => none
   }
 }
@@ -100,10 +107,10 @@ fn puzzle_command(key: Key) -> Command? {
 fn puzzle_click(edit game: App, column: Int, row: Int) {
   played = game.puzzle().attempt.level
   if layout.entry_at(played.palette, column, row) is some(entry) {
-    game.play(:select_entry(entry))
+    game.play(:go(:select_entry(entry)))
     if layout.is_result_column(column) { game.play(:change) }
-  } else if layout.spot_at(played, column, row) is some(spot) {
-    game.play(:select_cell(spot))
+  } else if layout.spot_at(played.seeds(), column, row) is some(spot) {
+    game.play(:go(:select_cell(spot)))
   }
 }
 

@@ -1,7 +1,6 @@
 // Where things are on the stage, which is a fixed area in the middle of the terminal.
+import ./board { Seed, Spot }
 import ./entry_grid
-import ./level { Level }
-import ./puzzle { Spot }
 import ./rule { Entry, Palette }
 
 pub const columns = 80
@@ -40,14 +39,14 @@ pub fn entry_position(palette: Palette, entry: Entry) -> (Int, Int) {
 }
 
 // Returns the column and row of a cell. The histories end at the stage's right edge.
-pub fn cell_position(played: Level, spot: Spot) -> (Int, Int) {
-  from_here = played.examples[spot.example..]
-  width = from_here.sum(example => example.start.size * cell_width + history_gap) - history_gap
+pub fn cell_position(seeds: [Seed], spot: Spot) -> (Int, Int) {
+  from_here = seeds[spot.example..]
+  width = from_here.sum(seed => seed.start.size * cell_width + history_gap) - history_gap
   (columns - width + spot.column * cell_width, heading_row + 1 + spot.step)
 }
 
 // An example's target is drawn where this step would be, with a row of marks above it.
-pub fn target_step(played: Level, example: Size) -> Size { played.examples[example].steps + 2 }
+pub fn target_step(seeds: [Seed], example: Size) -> Size { seeds[example].steps + 2 }
 
 // Returns the entry that's drawn at this place.
 pub fn entry_at(palette: Palette, column: Int, row: Int) -> Entry? {
@@ -64,11 +63,11 @@ pub fn is_result_column(column: Int) -> Bool {
 
 // Returns the cell that's drawn at this place. A target's cell, or the mark above it, stands for
 // the cell of the ending that it's compared with.
-pub fn spot_at(played: Level, column: Int, row: Int) -> Spot? {
-  for example, shown in played.examples {
-    (left, top) = cell_position(played, Spot { example, step: 0, column: 0 })
+pub fn spot_at(seeds: [Seed], column: Int, row: Int) -> Spot? {
+  for example, shown in seeds {
+    (left, top) = cell_position(seeds, Spot { example, step: 0, column: 0 })
     is_inside = left <= column < left + shown.start.size * cell_width
-      and top <= row <= top + target_step(played, example)
+      and top <= row <= top + target_step(seeds, example)
     if is_inside {
       return Spot {
         example,

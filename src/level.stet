@@ -1,5 +1,6 @@
 // What a level is, and what it takes to win one.
-import ./rule { Entry, Palette, Row, Rule }
+import ./board { Seed }
+import ./rule { Palette, Row, Rule }
 
 // A row, and the ending that it has to have after some steps.
 pub data Example { start: Row, steps: Size, target: Row }
@@ -26,17 +27,6 @@ pub fn Example.wrong_columns(self, tried: Rule) -> List<Size> {
   }
 
   wrong
-}
-
-// Returns the entry that produced a cell of the history. The starting row is given, so it has none.
-pub fn Example.cause(self, tried: Rule, step: Size, column: Size) -> Entry? {
-  require step <= @steps, column < @start.size
-
-  claim (result is none) == (step == 0)
-  claim if result is some(entry) { rule.is_cause(entry, tried, @start, step, column) }
-
-  if step == 0 { return none }
-  rule.entry_at(@history(tried)[step - 1], column)
 }
 
 pub fn meets_all(examples: [Example], tried: Rule) -> Bool {
@@ -70,3 +60,12 @@ pub data Level {
     and solution.distance(starting_rule) <= allowance
     and meets_all(examples, solution)
     and not meets_all(examples, starting_rule)
+
+pub fn Level.seeds(self) -> List<Seed> {
+  claim result.size == @examples.size
+  claim every index, example in @examples {
+    result[index].start == example.start and result[index].steps == example.steps
+  }
+
+  @examples.map(example => Seed { start: example.start, steps: example.steps })
+}

@@ -1,3 +1,4 @@
+import ./entry_grid { Direction }
 import ./levels
 
 const speck = Entry { left: :empty, own: :gold, right: :empty }
@@ -10,15 +11,15 @@ fn after(title: Str, commands: [Command]) -> Puzzle {
 }
 
 fn cell(example: Size, step: Size, column: Size) -> Command {
-  :select_cell(Spot { example, step, column })
+  :go(:select_cell(Spot { example, step, column }))
 }
 
 test "selecting a cell jumps to its entry, and changing that can win" {
-  expect after("Dust", [:switch_side]).selected_entry() == speck
+  expect after("Dust", [:go(:switch_side)]).selected_entry() == speck
   expect after("Dust", [cell(2, 3, 0)]).selected_entry() == speck
   expect after("Dust", [cell(0, 1, 1)]).selected_entry()
     == Entry { left: :empty, own: :empty, right: :gold }
-  expect after("Dust", [:switch_side, :change]).attempt.is_won()
+  expect after("Dust", [:go(:switch_side), :change]).attempt.is_won()
 }
 
 test "a second change goes to the same entry, though another now produces the cell" {
@@ -35,18 +36,19 @@ test "a starting cell has no entry to change" {
 
 test "an entry or a cell that isn't on the screen can't be selected" {
   hidden = Entry { left: :blue, own: :gold, right: :empty }
-  missing = each(:select_entry(hidden), cell(3, 0, 0), cell(0, 4, 0), cell(0, 0, 10))
+  missing = each(:go(:select_entry(hidden)), cell(3, 0, 0), cell(0, 4, 0), cell(0, 0, 10))
   expect after("Dust", [missing]) == after("Dust", [])
 }
 
 test "a refusal is explained until the next command" {
-  expect after("Dust", [:change, :move(:down), :change]).notice == :no_edits_left
-  expect after("Dust", [:change, :move(:down), :change, :move(:up)]).notice is none
+  expect after("Dust", [:change, :go(:move(:down)), :change]).notice == :no_edits_left
+  expect after("Dust", [:change, :go(:move(:down)), :change, :go(:move(:up))]).notice is none
   expect after("Dust", [:undo]).notice == :nothing_to_undo
 }
 
 test "with three colors, a change goes round all of them" {
-  expect after("Meet halfway", [:select_entry(speck), :change]).attempt.rule.color(speck) == :blue
+  expect after("Meet halfway", [:go(:select_entry(speck)), :change]).attempt.rule.color(speck)
+    == :blue
   expect after("Meet halfway", [:change, :change]).attempt.edits_used() == 1
   expect after("Meet halfway", [:change, :change, :change]).attempt.edits_used() == 0
   expect after("Meet halfway", [:change, :put_back]).attempt.edits_used() == 0
@@ -54,21 +56,21 @@ test "with three colors, a change goes round all of them" {
 
 test "an entry is put back to the starting table's color, and not to its middle cell's" {
   carried = Entry { left: :gold, own: :empty, right: :empty }
-  untouched = after("Broken conveyor", [:select_entry(carried), :put_back]).attempt
+  untouched = after("Broken conveyor", [:go(:select_entry(carried)), :put_back]).attempt
   expect untouched.rule.color(carried) == :gold and untouched.edits_used() == 0
 
-  restored = after("Broken conveyor", [:select_entry(carried), :change, :put_back]).attempt
+  restored = after("Broken conveyor", [:go(:select_entry(carried)), :change, :put_back]).attempt
   expect restored.rule.color(carried) == :gold and restored.edits_used() == 0
 }
 
 test "the arrows cross between the table and histories of different sizes" {
-  expect after("Seashell", [:move(:right)]).side == :histories
-  expect after("Seashell", [:move(:right), :move(:left)]).side == :rule_table
-  expect after("Seashell", [cell(2, 12, 0), :move(:left)]).spot
+  expect after("Seashell", [:go(:move(:right))]).cursor.side == :histories
+  expect after("Seashell", [:go(:move(:right)), :go(:move(:left))]).cursor.side == :rule_table
+  expect after("Seashell", [cell(2, 12, 0), :go(:move(:left))]).cursor.spot
     == Spot { example: 1, step: 2, column: 6 }
-  expect after("Seashell", [cell(0, 1, 5), :move(:right)]).spot
+  expect after("Seashell", [cell(0, 1, 5), :go(:move(:right))]).cursor.spot
     == Spot { example: 1, step: 1, column: 0 }
-  expect after("Seashell", [cell(2, 12, 16), :move(:right), :move(:down)]).spot
+  expect after("Seashell", [cell(2, 12, 16), :go(:move(:right)), :go(:move(:down))]).cursor.spot
     == Spot { example: 2, step: 12, column: 16 }
 }
 
@@ -76,23 +78,23 @@ test "the arrows reach every entry, and stop at the top and the bottom" {
   played = levels.all[each(0, 7)]
   var puzzle = Puzzle.new(played), seen = Set<Entry?>()
   for _ in 0..entry_grid.column_count(played.palette) {
-    for _ in 0..10 { puzzle.apply(:move(:up)) }
+    for _ in 0..10 { puzzle.apply(:go(:move(:up))) }
     for _ in 0..10 {
       seen.add(puzzle.selected_entry())
-      puzzle.apply(:move(:down))
+      puzzle.apply(:go(:move(:down)))
     }
 
-    puzzle.apply(:move(:right))
+    puzzle.apply(:go(:move(:right)))
   }
 
-  expect seen.size == played.palette.entries().size and puzzle.side == :histories
+  expect seen.size == played.palette.entries().size and puzzle.cursor.side == :histories
 }
 
 type Stray = move(Direction) | switch_side | change | put_back | undo
 
 table stray_command(stray: Stray) -> Command {
-  :move(direction) => :move(direction)
-  :switch_side     => :switch_side
+  :move(direction) => :go(:move(direction))
+  :switch_side     => :go(:switch_side)
   :change          => :change
   :put_back        => :put_back
   :undo            => :undo

@@ -43,8 +43,8 @@ fn expect_table(screen: Screen, shown: Puzzle) {
 
 // The cursor and the arrows above it cover any •.
 fn expected_mark(shown: Puzzle, rows: [Row], spot: Spot, has_colors: Bool) -> Text {
-  cursor = shown.spot
-  if shown.side == :histories and spot.example == cursor.example {
+  cursor = shown.cursor.spot
+  if shown.cursor.side == :histories and spot.example == cursor.example {
     if spot == cursor {
       return if has_colors { "[]" } else { "<" }
     }
@@ -91,7 +91,7 @@ fn solved(index: Size) -> Puzzle {
   played = levels.all[index]
   var shown = Puzzle.new(played)
   for entry in played.solution.differences(played.starting_rule) {
-    shown.apply(:select_entry(entry))
+    shown.apply(:go(:select_entry(entry)))
     while shown.attempt.rule.color(entry) != played.solution.color(entry) { shown.apply(:change) }
   }
 
@@ -101,7 +101,7 @@ fn solved(index: Size) -> Puzzle {
 test "every level shows its table, histories and goals in their colors, on every terminal" {
   index = each(0..levels.all.size)
   var shown = if each(false, true) { solved(index) } else { Puzzle.new(levels.all[index]) }
-  shown.apply(:switch_side)
+  shown.apply(:go(:switch_side))
   for terminal in screen_reader.terminals { expect_drawn(shown, seen_on(terminal, shown)) }
 }
 
@@ -113,7 +113,7 @@ test "gold closes a gap from the left, and blue from the right" {
 
 test "the • marks move along with a stripe" {
   var shown = solved(2)
-  shown.apply(:select_entry(Entry { left: :gold, own: :empty, right: :empty }))
+  shown.apply(:go(:select_entry(Entry { left: :gold, own: :empty, right: :empty })))
   rows = Screen.new(drawn(shown)).histories()[0].rows
   expect rows.map(cells => cells.find_where(cell => cell.mark == "•")) == [none, 4, 5, 6, 7, 8]
 }
@@ -129,15 +129,15 @@ test "the screen follows any edits" (level_choice: u8, pokes: Pokes) {
     example = poke.example % played.examples.size
     step = poke.step % (played.examples[example].steps + 1)
     column = poke.column % played.examples[example].start.size
-    shown.apply(:select_cell(Spot { example, step, column }))
+    shown.apply(:go(:select_cell(Spot { example, step, column })))
     if poke.changes { shown.apply(:change) }
-    if poke.then is some(direction) { shown.apply(:move(direction)) }
+    if poke.then is some(direction) { shown.apply(:go(:move(direction))) }
     expect_drawn(shown, Screen.new(drawn(shown)))
   }
 }
 
 test "without colors, the selected cell's color can still be read" {
   var shown = Puzzle.new(levels.all[7])
-  shown.apply(:select_cell(Spot { example: 0, step: 0, column: 5 }))
+  shown.apply(:go(:select_cell(Spot { example: 0, step: 0, column: 5 })))
   expect seen_on(:no_color, shown).histories()[0].rows[0][5].color == :blue
 }

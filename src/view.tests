@@ -1,7 +1,7 @@
 // A Session runs the view with no terminal.
 import clock { FakeRandom }
+import ./board { Spot }
 import ./levels
-import ./puzzle { Spot }
 import ./rule { Color, Entry }
 import ./screen_reader { Screen, TableLine }
 
@@ -101,11 +101,11 @@ test "every level fits on the stage" {
     expect tui.wrap([tui.Run { text }], layout.columns - 2).size <= 2
   }
 
-  (first_column, _) = layout.cell_position(played, Spot { example: 0, step: 0, column: 0 })
+  (first_column, _) = layout.cell_position(played.seeds(), Spot { example: 0, step: 0, column: 0 })
   expect first_column > layout.table_width(played.palette)
   for example in 0..played.examples.size {
-    target = Spot { example, step: layout.target_step(played, example), column: 0 }
-    expect layout.cell_position(played, target).1 + 1 < layout.status_row
+    target = Spot { example, step: layout.target_step(played.seeds(), example), column: 0 }
+    expect layout.cell_position(played.seeds(), target).1 + 1 < layout.status_row
   }
 }
 
@@ -140,8 +140,8 @@ test "a click selects a cell or an entry, and a click on a result changes it" {
 test "a click on a target selects the ending's cell above it" {
   var player = Player.new()
   _ = player.click(20, each(9, 10))
-  expect player.game.puzzle().side == :histories
-  expect player.game.puzzle().spot == Spot { example: 0, step: 3, column: 2 }
+  expect player.game.puzzle().cursor.side == :histories
+  expect player.game.puzzle().cursor.spot == Spot { example: 0, step: 3, column: 2 }
 }
 
 test "every cell and every entry is found where it's drawn" {
@@ -156,8 +156,9 @@ test "every cell and every entry is found where it's drawn" {
     for step in 0..=shown.steps {
       for column in 0..shown.start.size {
         spot = Spot { example, step, column }
-        (x, y) = layout.cell_position(played, spot)
-        expect layout.spot_at(played, x, y) == spot and layout.spot_at(played, x + 1, y) == spot
+        (x, y) = layout.cell_position(played.seeds(), spot)
+        expect layout.spot_at(played.seeds(), x, y) == spot
+          and layout.spot_at(played.seeds(), x + 1, y) == spot
         expect layout.entry_at(played.palette, x, y) is none
       }
     }
