@@ -7,6 +7,7 @@ pub const columns = 80
 pub const rows = 24
 
 pub const task_row = 1
+pub const table_heading_row = 3
 pub const heading_row = 4
 pub const status_row = 22
 pub const keys_row = 23
@@ -27,12 +28,13 @@ const history_gap = 2
 
 pub fn table_width(palette: Palette) -> Int { entry_grid.column_count(palette) * entry_width }
 
-// Returns the column and row of the entry's left edge. There's a free row above and below it.
+// Returns the column and row of the entry's left edge. There's room for a box around it, except
+// that with three colors the last entries are just above the status line.
 pub fn entry_position(palette: Palette, entry: Entry) -> (Int, Int) {
   (column, row) = entry_grid.position(palette, entry)
   top = match palette {
     :two_colors => heading_row + 2
-    :three_colors => heading_row
+    :three_colors => heading_row + 1
   }
 
   (column * entry_width, top + 2 * row)

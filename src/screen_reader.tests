@@ -158,7 +158,8 @@ pub fn Screen.rule_table(self) -> List<TableLine> {
         entry: Entry { left, own, right },
         result,
         is_starred: last.mark == "*",
-        is_boxed: @has_text(column - 7, row - 1, "╭") and @has_text(column + 3, row + 1, "╯"),
+        is_boxed: @has_text(column - 7, row - 1, "╭")
+          and (@has_text(column + 3, row + 1, "╯") or @has_text(column + 3, row, "╯")),
         column: column + 1,
         row,
       })

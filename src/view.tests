@@ -55,9 +55,10 @@ fn screen_after(keys: Str) -> Text {
 }
 
 test "a selected cell shows its parents, its entry, and the other cells that the entry made" {
-  expect screen_after("\t").lines()[4..15] == [
-    " your rule      start                 start                 start",
-    "                · ·↘█↓·↙· ██████· ·   · ████· · ██· · ██·   ██· · ████████· · ██",
+  expect screen_after("\t").lines()[3..15] == [
+    " your rule (L left, S self, R right)",
+    "                start                 start                 start",
+    " L S R          · ·↘█↓·↙· ██████· ·   · ████· · ██· · ██·   ██· · ████████· · ██",
     " · · · →·       · · []· · ██████· ·   · ████· · █•· · █•·   █•· · ████████· · █•",
     "                · · █•· · ██████· ·   · ████· · █•· · █•·   █•· · ████████· · █•",
     " · · ██→·       · · █•· · ██████· ·   · ████· · █•· · █•·   █•· · ████████· · █•",
@@ -422,8 +423,8 @@ test "each arrow moves the box to the entry next to it, in a level and in the pl
 
   // Three colors fill three columns, and this entry is in the middle.
   before = player.screen().rule_table().map(line => line.result)
-  _ = player.click(18, 12)
-  (key, column, row) = each((up, 19, 10), (down, 19, 14), (left, 8, 12), (right, 30, 12))
+  _ = player.click(18, 13)
+  (key, column, row) = each((up, 19, 11), (down, 19, 15), (left, 8, 13), (right, 30, 13))
   _ = player.press(key)
   expect boxed_line(player.screen()).map(line => (line.column, line.row)) == (column, row)
   expect player.screen().rule_table().map(line => line.result) == before
@@ -613,4 +614,21 @@ test "a click beside the menu's list opens nothing" {
   before = player.look()
   (column, row) = each((9, 12), (35, 12), (20, 11), (20, 24))
   expect player.click(column, row) == before
+}
+
+test "the table's heading and labels, and the status line, show wherever the box is" {
+  var player = Player.new()
+  player.game.open_level(each(0, 7))
+  _ = player.press(each("", "w"))
+  entries = player.screen().rule_table()
+  for entry in entries {
+    lines = player.click(entry.column - 1, entry.row).lines()
+    expect boxed_line(player.screen())?.entry == entry.entry
+    expect lines[3] == " your rule (L left, S self, R right)"
+    expect lines[22].starts_with(" This entry: ") and lines[22].ends_with(".")
+
+    // Each letter is above its cell, in this entry's column of the table.
+    labels = lines[entries[0].row - 1].char_list()
+    expect [7, 5, 3].map(back => labels[entry.column - back]) == ['L', 'S', 'R']
+  }
 }
