@@ -21,7 +21,7 @@ None.
 - Only an example's last row is compared with its target, and examples may differ in width and in steps.
 - A starting cell can be selected, but no entry made it, so none is boxed and in a level nothing can be changed from there.
 - Changing an entry from a selected cell moves the cursor to the table, so that a second press changes the same entry. Tab goes back to the cell.
-- A click that opens a level makes the game ignore clicks for half a second, so that a double click doesn't change its table.
+- A click that opens a level or closes the help makes the game ignore clicks for half a second, so that a double click doesn't change a table.
 - A key does nothing while Alt is held. Esc followed by another key within 50 ms counts as Alt.
 - A click on a goal's cell selects the ending's cell above it.
 - All levels are open from the start, and the first follows the last. Each keeps its table and its undos until the program ends.

@@ -10,6 +10,8 @@ pub type App {
   // The level that's being played, or that's highlighted in the menu.
   pub readonly current: Size = 0,
   pub screen: Screen = :menu,
+  // The list of keys covers that screen.
+  pub shows_help: Bool = false,
   // This is counted from the program's start.
   pub ignores_clicks_until: Duration = 0s,
 } where current < puzzles.size

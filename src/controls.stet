@@ -31,6 +31,11 @@ pub fn handle(edit game: App, event: Event, corner: (Int, Int)) -> Bool {
 fn handle_key(edit game: App, pressed: Key) -> Bool {
   // Caps Lock mustn't make the game seem dead.
   key: Key = if pressed is :char(letter) { :char(letter.lower_ascii()) } else { pressed }
+  if game.shows_help or key == :char('?') {
+    game.shows_help = not game.shows_help
+    return true
+  }
+
   match game.screen {
     :menu => menu_key(edit game, key)
     :puzzle => puzzle_key(edit game, key)
@@ -41,6 +46,10 @@ fn handle_key(edit game: App, pressed: Key) -> Bool {
 fn handle_click(edit game: App, column: Int, row: Int) {
   if ui.elapsed() < game.ignores_clicks_until { return }
   match game.screen {
+    _ if game.shows_help => {
+      game.shows_help = false
+      ignore_double_click(edit game)
+    }
     :menu => menu_click(edit game, column, row)
     :puzzle => puzzle_click(edit game, column, row)
     :playground(_) => playground_click(edit game, column, row)
@@ -63,10 +72,13 @@ fn menu_click(edit game: App, column: Int, row: Int) {
   index = row - layout.menu_row
   if 0 <= column < layout.menu_width and 0 <= index < game.puzzles.size {
     game.open_level(index)
-
-    // The level's table is now under the pointer, and a double click mustn't change it.
-    game.ignores_clicks_until = ui.elapsed() + double_click_time
+    ignore_double_click(edit game)
   }
+}
+
+// Another screen's table is now under the pointer, and a double click mustn't change it.
+fn ignore_double_click(edit game: App) {
+  game.ignores_clicks_until = ui.elapsed() + double_click_time
 }
 
 // Only the menu quits, so that one stray key can't lose the player's tables.

@@ -41,5 +41,10 @@ pub fn draw(edit frame: Frame, game: App) {
     paint.status(edit frame, "{solved} of {game.puzzles.size} solved", paint.faint)
   }
 
-  paint.key_help(edit frame, [("↑↓", "choose"), ("Enter", "play"), ("q", "quit")])
+  paint.key_help(edit frame, [
+    ("↑↓", "choose"),
+    ("Enter", "play"),
+    ("q", "quit"),
+    ("?", "all keys"),
+  ])
 }

@@ -40,6 +40,7 @@ pub fn draw(edit frame: Frame, shown: Playground, has_colors: Bool) {
     ("Space", "change"),
     ("s", "another start"),
     ("x", "random rule"),
-    ("q", "back to the puzzle"),
+    ("q", "back"),
+    ("?", "all keys"),
   ])
 }

@@ -23,6 +23,7 @@ fn keys(shown: Puzzle) -> List<(Str, Str)> {
       ("w", "watch it grow in the playground"),
       ("u", "undo"),
       ("q", "menu"),
+      ("?", "all keys"),
     ]
   }
 
@@ -33,8 +34,8 @@ fn keys(shown: Puzzle) -> List<(Str, Str)> {
     ("h", "hint"),
     ("u", "undo"),
     ("r", "reset"),
-    ("w", "watch"),
     ("q", "menu"),
+    ("?", "all keys"),
   ]
 }
 

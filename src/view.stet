@@ -3,6 +3,7 @@ import extra/term_ui as ui
 import extra/tui { Frame }
 import ./app { App }
 import ./controls
+import ./help_view
 import ./layout
 import ./menu_view
 import ./paint
@@ -26,13 +27,16 @@ pub fn show(edit game: App, has_colors: Bool) {
 
 // The game's keys are off meanwhile, since the player couldn't see what they did.
 fn ask_for_room() {
-  ui.text("Make the window at least {layout.columns} by {layout.rows}, or press q to quit.")
+  ui.text(
+    "Make the window at least {layout.columns} by {layout.rows}, or press q or Ctrl-C to quit."
+  )
   if ui.is_pressed(:char('q')) or ui.is_pressed(:char('Q')) { ui.quit() }
 }
 
 fn stage(game: App, has_colors: Bool) -> Frame {
   var frame = paint.blank((layout.columns, layout.rows))
   match game.screen {
+    _ if game.shows_help => help_view.draw(edit frame, game.screen)
     :menu => menu_view.draw(edit frame, game)
     :puzzle => puzzle_view.draw(edit frame, game.puzzle(), game.current + 1, has_colors)
     :playground(shown) => playground_view.draw(edit frame, shown, has_colors)

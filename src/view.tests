@@ -229,7 +229,7 @@ test "Triangles won by Rule 122 is called that in the lesson and in the playgrou
 
 // Arrows, and every other key that does something.
 const useful_keys: List<Text> =
-  [up, down, right, left, backspace] + "\t \rhurnpwsxq".char_list().map(key => "{key}")
+  [up, down, right, left, backspace] + "\t \rhurnpwsxq?".char_list().map(key => "{key}")
 
 type Action = key(u8) | click(u8, u8)
 type Actions = List<Action> where it.size <= 40
@@ -244,7 +244,7 @@ test "no keys or clicks break the game" (level_choice: u8, actions: Actions) {
     }
 
     if player.session.has_quit() { return }
-    if player.game.screen is :puzzle {
+    if player.game.screen is :puzzle and not player.game.shows_help {
       // The stars, the verdicts and the banner all tell the same story.
       attempt = player.game.puzzle().attempt
       expect screen.count("*") == attempt.edits_used() <= attempt.level.allowance
@@ -631,4 +631,51 @@ test "the table's heading and labels, and the status line, show wherever the box
     labels = lines[entries[0].row - 1].char_list()
     expect [7, 5, 3].map(back => labels[entry.column - back]) == ['L', 'S', 'R']
   }
+}
+
+// Every plain key, with the name that a list of keys gives it.
+const named_keys: List<(Text, Text)> = [
+  (up, "↑"),
+  (down, "↓"),
+  (left, "←"),
+  (right, "→"),
+  ("\t", "Tab"),
+  ("\r", "Enter"),
+  (" ", "Space"),
+  ("\x1b", "Esc"),
+  (backspace, "Backspace"),
+  (delete, "Delete"),
+  ("\x1b[2~", "Insert"),
+  ("\x1b[H", "Home"),
+  ("\x1b[F", "End"),
+  ("\x1b[5~", "PgUp"),
+  ("\x1b[6~", "PgDn"),
+  ("\x1bOP", "F1"),
+]
+  + List
+    .filled_by(94, index => "{Char(u8(33 + index))}")
+    .filter(key => key == key.lower_ascii())
+    .map(key => (key, key))
+
+test "every screen mentions its help, which lists every key that does something there" {
+  place = each(Place.all.filter(found => found != :small_window))
+  untouched = outcome(place, "") else panic("the game ended")
+  expect untouched.lines()[23].ends_with("? all keys")
+
+  help = outcome(place, "?") else panic("the game ended")
+  listed = help.lines()[2..23]
+    .flat_map(line => { line.trim().cut_text("  ").0.words().map(word => "{word}") })
+
+  for (keys, name) in named_keys {
+    if outcome(place, keys) != untouched { expect listed.has(name) }
+  }
+}
+
+test "a key or a double click only closes the help" {
+  var player = Player.new()
+  before = player.press(each("", "\t ", "w", "q"))
+  expect player.press("?").contains("Keys in ")
+  expect player.press(each(useful_keys)) == before
+  _ = player.press("?")
+  expect player.click(8, 14) == before and player.click(8, 14) == before
 }
