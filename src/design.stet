@@ -1,0 +1,133 @@
+// What a visitor may make, and how it becomes a level. The workshop and the file both go by this.
+import ./board { Board, Seed }
+import ./level { Example, Level }
+import ./rule { Entry, Palette, Rule }
+
+pub const min_cells = 3
+pub const max_steps = 12
+pub const max_name_size = 18
+
+// This many cells fit beside the table.
+pub table max_cells(palette: Palette) -> Size {
+  :two_colors   => 30
+  :three_colors => 21
+}
+
+pub type Name = Text
+  where 1 <= it.size <= max_name_size
+    and it.bytes.all(byte => is_printable(Char(byte)))
+    and it == it.trim()
+
+pub fn is_printable(char: Char) -> Bool { char is ' '..='~' }
+
+// Why some examples aren't allowed.
+pub type Misfit = steps_out_of_range | row_too_short | too_many_cells(Size)
+
+pub fn Misfit.reason(self) -> Text {
+  match self {
+    :steps_out_of_range => "an example takes from 1 to {max_steps} steps"
+    :row_too_short => "a row needs at least {min_cells} cells"
+    :too_many_cells(most) => "the rows can have at most {most} cells together"
+  }
+}
+
+pub spec fn fits(palette: Palette, seeds: [Seed]) -> Bool {
+  (every seed in seeds { 1 <= seed.steps <= 12 and seed.start.size >= 3 })
+    and seeds.sum(seed => seed.start.size) <= if palette == :two_colors { 30 } else { 21 }
+}
+
+pub fn misfit(palette: Palette, seeds: [Seed]) -> Misfit? {
+  claim (result is none) == fits(palette, seeds)
+
+  if not seeds.all(seed => 1 <= seed.steps <= max_steps) { return :steps_out_of_range }
+  if not seeds.all(seed => seed.start.size >= min_cells) { return :row_too_short }
+  if cell_count(seeds) > max_cells(palette) { return :too_many_cells(max_cells(palette)) }
+  none
+}
+
+pub fn cell_count(seeds: [Seed]) -> Int { seeds.sum(seed => seed.start.size) }
+
+// Whether every history ends as it starts, so that the starting table would win.
+pub fn is_already_won(made: Board) -> Bool {
+  claim result == every seed in made.seeds {
+    rule.is_row_after(seed.start, made.rule, seed.start, seed.steps)
+  }
+
+  made.seeds.all(seed => made.rule.history(seed.start, seed.steps)[seed.steps] == seed.start)
+}
+
+// The entry produced some cell of this history.
+spec fn is_used_in(seed: Seed, tried: Rule, entry: Entry) -> Bool {
+  any step in 1..=seed.steps {
+    any column in 0..seed.start.size { rule.is_cause(entry, tried, seed.start, step, column) }
+  }
+}
+
+fn uses_entry(seed: Seed, tried: Rule, entry: Entry) -> Bool {
+  claim result == is_used_in(seed, tried, entry)
+
+  rows = tried.history(seed.start, seed.steps)
+  for step in 1..rows.size {
+    for column in 0..seed.start.size {
+      if rule.entry_at(rows[step - 1], column) == entry { return true }
+    }
+  }
+
+  false
+}
+
+// The maker's table, except that an entry which produced no cell leaves its cell alone.
+spec fn is_known_solution(solution: Rule, made: Board) -> Bool {
+  every entry: Entry {
+    is_used = made.palette.has_entry(entry)
+      and any seed in made.seeds { is_used_in(seed, made.rule, entry) }
+    solution.color(entry) == if is_used { made.rule.color(entry) } else { entry.own }
+  }
+}
+
+fn known_solution(made: Board) -> Rule {
+  claim is_known_solution(result, made)
+
+  var solution = Rule.still()
+  for entry in made.palette.entries() {
+    if made.seeds.any(seed => uses_entry(seed, made.rule, entry)) {
+      solution = solution.changed(entry, made.rule.color(entry))
+    }
+  }
+
+  solution
+}
+
+// The words can't say anything about the rows, since they have to be true whatever was made.
+pub fn to_level(made: Board, name: Name) -> Level {
+  require misfit(made.palette, made.seeds) is none, not is_already_won(made)
+
+  claim result.title == name and result.palette == made.palette
+  claim result.examples.size == made.seeds.size
+  claim every index, seed in made.seeds {
+    example = result.examples[index]
+    example.start == seed.start
+      and example.steps == seed.steps
+      and rule.is_row_after(example.target, made.rule, seed.start, seed.steps)
+  }
+
+  claim every entry: Entry { result.starting_rule.color(entry) == entry.own }
+  claim is_known_solution(result.solution, made)
+  claim result.allowance == result.solution.distance(result.starting_rule)
+
+  solution = known_solution(made)
+  Level {
+    title: name,
+    task: "Someone's table turned each starting row into its goal. Find a table that does too.",
+    lesson: "Your histories are the same as the ones that this puzzle's maker had, row for row.",
+    palette: made.palette,
+    starting_rule: Rule.still(),
+    solution,
+    allowance: solution.distance(Rule.still()),
+    examples: made.seeds.map(seed => Example {
+      start: seed.start,
+      steps: seed.steps,
+      target: made.rule.history(seed.start, seed.steps)[seed.steps],
+    }),
+  }
+}

@@ -1,0 +1,47 @@
+// Boards for the tests of what visitors make.
+import ./board { Board, Seed }
+import ./design
+import ./levels
+import ./rule { Color, Palette, Rule }
+
+// The board of a level that hasn't been touched, with these changes to its table.
+pub fn level_board(title: Str, changes: Str = "") -> Board {
+  played = levels.all.first_where(found => found.title == title) else panic("there's no such level")
+  Board {
+    palette: played.palette,
+    rule: played.starting_rule.with_changes(changes),
+    seeds: played.seeds(),
+  }
+}
+
+// These changes make every cell flip at each step.
+pub const flips = "...>G ..G>G G..>G G.G>G .G.>. .GG>. GG.>. GGG>."
+
+// Generated choices, which can give any board that the workshop allows.
+pub data Dice {
+  palette: Palette,
+  results: [u8; 27],
+  cells: [u8; 30],
+  sizes: [u8; 3],
+  steps: [u8; 3],
+}
+
+pub fn Dice.board(self) -> Board {
+  var tried = Rule.still()
+  for index, entry in @palette.entries() { tried = tried.changed(entry, @color(@results[index])) }
+
+  var seeds = List<Seed>(), spare = design.max_cells(@palette) - 9
+  for index in 0..3 {
+    extra = @sizes[index] % (spare + 1)
+    spare -= extra
+    used = design.cell_count(seeds)
+    seeds.push(Seed {
+      start: @cells[used..used + 3 + extra].map(choice => @color(choice)),
+      steps: 1 + @steps[index] % 12,
+    })
+  }
+
+  Board { palette: @palette, rule: tried, seeds }
+}
+
+fn Dice.color(self, choice: u8) -> Color { Color.all[choice % @palette.size] }
