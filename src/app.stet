@@ -2,8 +2,9 @@
 import ./levels
 import ./playground { Playground }
 import ./puzzle { Command, Puzzle }
+import ./workshop { Workshop }
 
-pub type Screen = menu | puzzle | playground(Playground)
+pub type Screen = menu | puzzle | playground(Playground) | workshop(Workshop)
 
 pub type App {
   pub readonly puzzles: List<Puzzle>,
@@ -33,6 +34,10 @@ pub fn App.open_level(edit self, index: Size) {
 
 pub fn App.open_playground(edit self, seed: Int) {
   @screen = :playground(Playground.new(@puzzle().attempt, seed))
+}
+
+pub fn App.open_workshop(edit self) {
+  @screen = :workshop(Workshop.new(@puzzle().attempt.board(), @puzzle().cursor))
 }
 
 // The first level follows the last.

@@ -5,12 +5,13 @@ import ./app { App }
 import ./cursor { Motion }
 import ./layout
 import ./puzzle { Command }
+import ./workshop
 
 const double_click_time = 500ms
 
 // Returns false if the event means nothing here. `corner` is where the stage is on the terminal.
 pub fn handle(edit game: App, event: Event, corner: (Int, Int)) -> Bool {
-  // Only the level that's on the screen can change, so the menu and the playground change none.
+  // Only the level that's on the screen can change, so the other screens change none.
   claim game.puzzles.size == (old game.puzzles).size
   claim every index, before in old game.puzzles {
     (old game.screen is :puzzle and index == old game.current) or game.puzzles[index] == before
@@ -31,6 +32,10 @@ pub fn handle(edit game: App, event: Event, corner: (Int, Int)) -> Bool {
 fn handle_key(edit game: App, pressed: Key) -> Bool {
   // Caps Lock mustn't make the game seem dead.
   key: Key = if pressed is :char(letter) { :char(letter.lower_ascii()) } else { pressed }
+  if game.screen is :workshop(shop) and shop.question is some(:lose_changes) {
+    return leaving_key(edit game, key)
+  }
+
   if game.shows_help or key == :char('?') {
     game.shows_help = not game.shows_help
     return true
@@ -40,6 +45,7 @@ fn handle_key(edit game: App, pressed: Key) -> Bool {
     :menu => menu_key(edit game, key)
     :puzzle => puzzle_key(edit game, key)
     :playground(_) => playground_key(edit game, key)
+    :workshop(_) => workshop_key(edit game, key)
   }
 }
 
@@ -53,6 +59,7 @@ fn handle_click(edit game: App, column: Int, row: Int) {
     :menu => menu_click(edit game, column, row)
     :puzzle => puzzle_click(edit game, column, row)
     :playground(_) => playground_click(edit game, column, row)
+    :workshop(_) => workshop_click(edit game, column, row)
   }
 }
 
@@ -87,6 +94,7 @@ fn puzzle_key(edit game: App, key: Key) -> Bool {
     :char('n') => game.next_level()
     :char('p') => game.previous_level()
     :char('w') => game.open_playground(new_seed())
+    :char('m') => game.open_workshop()
     :char('q') | :escape => game.screen = :menu
     else => game.play(puzzle_command(key) else return false)
   }
@@ -147,6 +155,56 @@ fn playground_click(edit game: App, column: Int, row: Int) {
   :playground(playground) = edit game.screen else panic("the playground isn't open")
   playground.entry = layout.entry_at(playground.palette, column, row) else return
   if layout.is_result_column(column) { playground.change() }
+}
+
+fn workshop_key(edit game: App, key: Key) -> Bool {
+  :workshop(shop) = edit game.screen else panic("the workshop isn't open")
+  match key {
+    :char('q') | :escape if shop.has_changes() => shop.question = :lose_changes
+    :char('q') | :escape => game.screen = :puzzle
+    else => shop.apply(workshop_command(key) else return false)
+  }
+
+  true
+}
+
+fn workshop_command(key: Key) -> workshop.Command? {
+  match key {
+    :char(' ') | :enter => :change
+    :backspace | :delete => :leave_alone
+    :char('u') => :undo
+    :char('+' | '=') => :add_step
+    :char('-') => :remove_step
+    :char(']') => :add_cell
+    :char('[') => :remove_cell
+    else => :go(try motion(key))
+  }
+}
+
+// It takes a y to leave, so that one q too many can't lose the visitor's work.
+fn leaving_key(edit game: App, key: Key) -> Bool {
+  :workshop(shop) = edit game.screen else panic("the workshop isn't open")
+  match key {
+    :char('y') => game.screen = :puzzle
+    :char('n') | :escape => shop.question = none
+    else => return false
+  }
+
+  true
+}
+
+fn workshop_click(edit game: App, column: Int, row: Int) {
+  :workshop(shop) = edit game.screen else panic("the workshop isn't open")
+  if shop.question is not none { return }
+  if layout.entry_at(shop.board.palette, column, row) is some(entry) {
+    shop.apply(:go(:select_entry(entry)))
+    if layout.is_result_column(column) { shop.apply(:change) }
+  } else if layout.spot_at(shop.board.seeds, column, row) is some(spot) {
+    // There's no goal below a history here.
+    if row != layout.cell_position(shop.board.seeds, spot).1 { return }
+    shop.apply(:go(:select_cell(spot)))
+    if spot.step == 0 { shop.apply(:change) }
+  }
 }
 
 fn new_seed() -> Int { Random.below(1 << 30) }

@@ -27,7 +27,19 @@ const in_puzzle: Keys = on_board + [
   ("r", "Reset the table"),
   ("n or p", "Go to the next or the previous level"),
   ("w", "Watch your rule grow in the playground"),
+  ("m", "Make a puzzle of your own in the workshop"),
   ("q or Esc", "Go back to the menu"),
+]
+
+const in_workshop: Keys = on_board + [
+  ("", "On a starting cell, those and a click change the cell"),
+  ("Backspace or Delete", "Make the boxed entry leave its cell's color alone"),
+  ("+ or =", "Give the ► example one more step"),
+  ("-", "Give it one step less"),
+  ("]", "Add an empty cell at its right end"),
+  ("[", "Remove its last cell"),
+  ("u", "Undo"),
+  ("q or Esc", "Go back to the level"),
 ]
 
 const in_playground: Keys = [
@@ -54,6 +66,7 @@ pub fn draw(edit frame: Frame, screen: Screen) {
     :menu => ("the menu", in_menu)
     :puzzle => ("a level", in_puzzle)
     :playground(_) => ("the playground", in_playground)
+    :workshop(_) => ("the workshop", in_workshop)
   }
 
   frame.put(1, 0, "Keys in {place}", paint.strong)

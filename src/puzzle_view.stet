@@ -20,7 +20,8 @@ fn keys(shown: Puzzle) -> List<(Str, Str)> {
   if shown.attempt.is_won() {
     return [
       ("n", "next level"),
-      ("w", "watch it grow in the playground"),
+      ("w", "watch it grow"),
+      ("m", "make a puzzle"),
       ("u", "undo"),
       ("q", "menu"),
       ("?", "all keys"),
@@ -33,7 +34,7 @@ fn keys(shown: Puzzle) -> List<(Str, Str)> {
     ("Tab", if shown.cursor.side == :rule_table { "cells" } else { "table" }),
     ("h", "hint"),
     ("u", "undo"),
-    ("r", "reset"),
+    ("m", "make"),
     ("q", "menu"),
     ("?", "all keys"),
   ]

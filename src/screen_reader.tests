@@ -175,6 +175,7 @@ pub data History {
   crosses: List<Bool>,
   goal: List<Color>,
   is_met: Bool,
+  is_marked: Bool,
   column: Int,
   row: Int,
 }
@@ -196,11 +197,12 @@ fn Screen.history(self, column: Int, row: Int) -> History {
   while @cell(column, row + rows.size) is not none { rows.push(@cells(column, row + rows.size)) }
 
   below = row + rows.size
-  expect @has_text(column, below + 2, "goal")
+  expect @has_text(column, below + 2, "goal") == not @has_text(1, 0, "Workshop")
   History {
     crosses: List.filled_by(rows[0].size, at => @has_text(column + 2 * at, below, "✗")),
     goal: colors_of(@cells(column, below + 1)),
     is_met: @has_text(column, below + 2, "goal met ✓"),
+    is_marked: @has_text(column - 1, row - 1, "►"),
     rows,
     column,
     row,

@@ -9,6 +9,7 @@ import ./menu_view
 import ./paint
 import ./playground_view
 import ./puzzle_view
+import ./workshop_view
 
 // This runs again after every event, so change the state only inside a handler.
 pub fn show(edit game: App, has_colors: Bool) {
@@ -40,6 +41,7 @@ fn stage(game: App, has_colors: Bool) -> Frame {
     :menu => menu_view.draw(edit frame, game)
     :puzzle => puzzle_view.draw(edit frame, game.puzzle(), game.current + 1, has_colors)
     :playground(shown) => playground_view.draw(edit frame, shown, has_colors)
+    :workshop(shown) => workshop_view.draw(edit frame, shown, has_colors)
   }
 
   frame

@@ -1,53 +1,9 @@
-// A Session runs the view with no terminal.
 import clock { FakeRandom }
 import ./board { Spot }
 import ./levels
+import ./player { Player, backspace, boxed_line, delete, down, left, right, up }
 import ./rule { Color, Entry }
-import ./screen_reader { Screen, TableLine }
-
-const up = "\x1b[A"
-const down = "\x1b[B"
-const right = "\x1b[C"
-const left = "\x1b[D"
-const backspace = "\x7f"
-const delete = "\x1b[3~"
-
-type Player { game: App, session: ui.Session }
-
-fn Player.at_menu(size: (Int, Int) = (80, 24)) -> Player {
-  var player = Player { game: App.new(), session: ui.Session.new(size) }
-  _ = player.look()
-  player
-}
-
-// A player who has opened the first level.
-fn Player.new(size: (Int, Int) = (80, 24)) -> Player {
-  var player = Player.at_menu(size)
-  player.game.open_level(0)
-  _ = player.look()
-  player
-}
-
-fn Player.render(edit self) -> Frame {
-  @session.render((edit provider) => with ui.View = edit provider {
-    show(edit @game, has_colors: true)
-  })
-}
-
-fn Player.look(edit self) -> Text { @render().text() }
-
-fn Player.screen(edit self) -> Screen { Screen.new(@render()) }
-
-// Returns the text on the screen after these keys are typed.
-fn Player.press(edit self, keys: Str) -> Text {
-  @session.send_keys(keys)
-  @look()
-}
-
-fn Player.click(edit self, column: Int, row: Int) -> Text {
-  @session.send_event(:mouse(tui.MouseEvent { act: :press(:left), column, row, mods: :plain }))
-  @look()
-}
+import ./screen_reader { TableLine }
 
 fn screen_after(keys: Str) -> Text {
   var player = Player.new()
@@ -229,7 +185,7 @@ test "Triangles won by Rule 122 is called that in the lesson and in the playgrou
 
 // Arrows, and every other key that does something.
 const useful_keys: List<Text> =
-  [up, down, right, left, backspace] + "\t \rhurnpwsxq?".char_list().map(key => "{key}")
+  [up, down, right, left, backspace] + "\t \rhurnpwsxq?m+-[]y".char_list().map(key => "{key}")
 
 type Action = key(u8) | click(u8, u8)
 type Actions = List<Action> where it.size <= 40
@@ -252,10 +208,6 @@ test "no keys or clicks break the game" (level_choice: u8, actions: Actions) {
       expect screen.contains("Solved!") == (screen.count("goal met") == attempt.level.examples.size)
     }
   }
-}
-
-fn boxed_line(screen: Screen) -> TableLine? {
-  screen.rule_table().first_where(line => line.is_boxed)
 }
 
 test "a click on any cell that's shown boxes the entry for the three cells above it" {
@@ -341,6 +293,7 @@ table Stroke       | keys: Str {
   previous         | "p"
   visit_menu       | "q\r"
   visit_playground | "w xq"
+  visit_workshop   | "m+ uuu-qy"
 }
 
 type Move = stroke(Stroke) | click_entry(u8) | click_result(u8)
@@ -450,7 +403,7 @@ test "only a press of the left button is a click" {
 
 test "the words and signs on every screen can be read on every color terminal" {
   var player = Player.new()
-  _ = player.press(each("", "\t", "h", "u", "\t ", "\t q", "w", "ppph h"))
+  _ = player.press(each("", "\t", "h", "u", "\t ", "\t q", "w", "ppph h", "?", "m]", "m q"))
   screen_reader.on_terminal(player.render(), each(:true_color, :ansi256, :ansi16)).expect_legible()
 }
 
@@ -498,7 +451,7 @@ test "in the playground, s changes only the start, and x only the table" {
   expect player.press(each("q", "w", "\x1b")).contains("Level 1: Dust")
 }
 
-type Place = menu | level | history | playground | small_window
+type Place = menu | level | history | playground | workshop | small_window
 
 // The player has an edit to take back, so that every key has something to do.
 fn Player.at(place: Place) -> Player {
@@ -510,6 +463,7 @@ fn Player.at(place: Place) -> Player {
     :level => {}
     :history => _ = player.press("\t")
     :playground => _ = player.press("w")
+    :workshop => _ = player.press("m[\t")
     :small_window => player.session.resize((79, 24))
   }
 

@@ -18,12 +18,16 @@ pub type Command =
 // What the visitor is told about their last command.
 pub type Notice = misfit(Misfit) | no_entry | nothing_to_undo
 
+// While one is being asked, keys only answer it.
+pub type Question = lose_changes
+
 pub type Workshop {
   pub readonly board: Board,
   // The boards that undoing goes back through, with the latest last.
   pub readonly earlier: List<Board> = [],
   pub readonly cursor: Cursor,
   pub readonly notice: Notice? = none,
+  pub question: Question? = none,
 }
   claim @cursor.is_on(@board)
   // Nothing takes the examples past their limits, and that includes undoing.

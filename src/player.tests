@@ -1,0 +1,89 @@
+// Plays the game in a Session, which runs the view with no terminal.
+import extra/term_ui as ui
+import extra/tui { Frame }
+import ./app { App }
+import ./rule { Entry }
+import ./screen_reader { Screen, TableLine }
+import ./view
+
+pub const up = "\x1b[A"
+pub const down = "\x1b[B"
+pub const right = "\x1b[C"
+pub const left = "\x1b[D"
+pub const backspace = "\x7f"
+pub const delete = "\x1b[3~"
+
+pub type Player { pub game: App, pub session: ui.Session }
+
+pub fn Player.at_menu(size: (Int, Int) = (80, 24)) -> Player {
+  var player = Player { game: App.new(), session: ui.Session.new(size) }
+  _ = player.look()
+  player
+}
+
+pub fn Player.in_level(number: Size) -> Player {
+  var player = Player.at_menu()
+  player.game.open_level(number - 1)
+  _ = player.look()
+  player
+}
+
+// A player who has opened the first level.
+pub fn Player.new(size: (Int, Int) = (80, 24)) -> Player {
+  var player = Player.at_menu(size)
+  player.game.open_level(0)
+  _ = player.look()
+  player
+}
+
+pub fn Player.render(edit self) -> Frame {
+  @session.render((edit provider) => with ui.View = edit provider {
+    view.show(edit @game, has_colors: true)
+  })
+}
+
+pub fn Player.look(edit self) -> Text { @render().text() }
+
+pub fn Player.screen(edit self) -> Screen { Screen.new(@render()) }
+
+// Returns the text on the screen after these keys are typed.
+pub fn Player.press(edit self, keys: Str) -> Text {
+  @session.send_keys(keys)
+  @look()
+}
+
+pub fn Player.click(edit self, column: Int, row: Int) -> Text {
+  @session.send_event(:mouse(tui.MouseEvent { act: :press(:left), column, row, mods: :plain }))
+  @look()
+}
+
+pub fn boxed_line(screen: Screen) -> TableLine? {
+  screen.rule_table().first_where(line => line.is_boxed)
+}
+
+// Clicks a cell of a history, wherever it's drawn.
+pub fn Player.click_cell(edit self, example: Size, step: Size, column: Size) -> Text {
+  history = @screen().histories()[example]
+  @click(history.column + 2 * column, history.row + step)
+}
+
+// Clicks the results of these entries, as in "G..>G .GG>.", until they have those colors.
+pub fn Player.set_entries(edit self, changes: Str) {
+  for change in changes.words() {
+    [left_color, own, right_color, color] =
+      rule.parse_row(change.replace(">", "")) else panic("that isn't a change")
+    entry = Entry { left: left_color, own, right: right_color }
+    for _ in 0..2 {
+      line = @screen().rule_table().first_where(found => found.entry == entry)
+        else panic("there's no such entry")
+      if line.result != color { _ = @click(line.column, line.row) }
+    }
+  }
+}
+
+// Returns a history's rows as they're written in a level.
+pub fn Player.rows(edit self, example: Size) -> List<Text> {
+  @screen()
+    .histories()[example].rows
+    .map(cells => cells.map(cell => "{cell.color.symbol}").join(""))
+}

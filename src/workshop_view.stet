@@ -1,0 +1,66 @@
+// Draws the workshop: a board with no goals, and any question that's being asked.
+import extra/tui { Frame, Run }
+import ./board { Spot }
+import ./board_view
+import ./design
+import ./layout
+import ./paint
+import ./rule { Rule }
+import ./workshop { Notice, Workshop }
+
+const invitation = "Change the table and the starting cells. For the ► example, + and - change its"
+  + " steps, and ] and [ its width."
+
+pub fn draw(edit frame: Frame, shown: Workshop, has_colors: Bool) {
+  draw_header(edit frame, shown)
+  board_view.draw(edit frame, shown.board, shown.cursor, original: Rule.still(), has_colors)
+
+  marked = Spot { example: shown.cursor.spot.example, step: 0, column: 0 }
+  (left, _) = layout.cell_position(shown.board.seeds, marked)
+  frame.put(left - 1, layout.heading_row, "►start", paint.strong)
+
+  match shown.question {
+    none => draw_status(edit frame, shown)
+    some(:lose_changes) => {
+      paint.status(edit frame, "Leave the workshop, and lose your changes?", paint.bad)
+      paint.key_help(edit frame, [("y", "leave"), ("n or Esc", "stay")])
+    }
+  }
+}
+
+fn draw_header(edit frame: Frame, shown: Workshop) {
+  frame.put(1, 0, "Workshop", paint.strong)
+
+  seeds = shown.board.seeds
+  cells = "{design.cell_count(seeds)} of {design.max_cells(shown.board.palette)}"
+  sizes = "Steps: {seeds[shown.cursor.spot.example].steps}   Cells used: {cells}"
+  frame.put(layout.columns - sizes.size, 0, sizes, paint.strong)
+  paint.paragraph(edit frame, layout.task_row, [Run { text: invitation, style: paint.plain }])
+}
+
+fn notice_text(notice: Notice) -> Text {
+  match notice {
+    :misfit(misfit) => "Not changed: {misfit.reason()}."
+    :no_entry => "No entry made a starting cell. Space changes its color."
+    :nothing_to_undo => "There's nothing to undo."
+  }
+}
+
+fn draw_status(edit frame: Frame, shown: Workshop) {
+  if shown.notice is some(notice) {
+    paint.status(edit frame, notice_text(notice), paint.bad)
+  } else {
+    text = board_view.describe_selection(shown.board, shown.cursor)
+      else "This is a starting cell. Space gives it its next color."
+    paint.status(edit frame, text, paint.plain)
+  }
+
+  paint.key_help(edit frame, [
+    ("←↑↓→", "move"),
+    ("Space", "change"),
+    ("Tab", if shown.cursor.side == :rule_table { "cells" } else { "table" }),
+    ("u", "undo"),
+    ("q", "back"),
+    ("?", "all keys"),
+  ])
+}

@@ -1,0 +1,129 @@
+// These tests use the workshop by its keys and clicks, and read the screen back.
+import ./levels
+import ./player { Player, backspace, boxed_line, down, left, right, up }
+import ./rule { Entry }
+import ./screen_reader
+
+fn Player.marked(edit self) -> List<Bool> {
+  @screen().histories().map(history => history.is_marked)
+}
+
+test "the workshop opens on a copy of the level's table and histories, with no goals" {
+  var player = Player.in_level(each(1..=levels.all.size))
+  before = player.press("h ")
+  level = player.screen()
+  expect player.press("m").starts_with(" Workshop")
+  copied = player.screen()
+  expect copied.histories().map(history => history.rows)
+    == level.histories().map(history => history.rows)
+  expect copied.rule_table().map(line => line.result) == level.rule_table().map(line => line.result)
+  expect copied.rule_table().all(line => line.is_starred == (line.result != line.entry.own))
+  expect copied.histories().all(history => history.goal.is_empty())
+  expect player.press(each("q", "\x1b")) == before
+}
+
+test "a visitor tries a row of their own, and the level keeps its table and its undos" {
+  var player = Player.in_level(3)
+  player.set_entries("G..>G .GG>.")
+  won = player.look()
+  _ = player.press("m")
+  _ = player.click_cell(0, 0, 6)
+  expect player.press("--").contains("Steps: 3   Cells used: 30 of 30")
+  expect player.rows(0) == [".GGG..G...", "..GGG.GG..", "...GG..GG.", "....GG..GG"]
+  _ = player.click_cell(0, 1, 6)
+  expect boxed_line(player.screen())?.entry == Entry { left: :empty, own: :gold, right: :empty }
+
+  _ = player.press("uuu")
+  expect player.rows(0)[0] == ".GGG......" and player.rows(0).size == 6
+  expect player.press("u").contains("nothing to undo")
+  expect player.press("q") == won
+  expect player.press("u").contains("Edits used: 1 of 2")
+  expect player.game.puzzle().attempt.rule == Rule.still().with_changes("G..>G")
+}
+
+test "a refused change says why" {
+  var player = Player.in_level(7)
+  _ = player.press("m")
+  for example in 0..3 {
+    _ = player.click_cell(example, 1, 5)
+    expect player.marked() == [0, 1, 2].map(index => index == example)
+    expect player.press("]").contains("at most 30 cells")
+  }
+
+  expect player.press(each("+", "=")).contains("from 1 to 12 steps")
+  _ = player.click_cell(0, 1, 5)
+  expect player.press("-").contains("from 1 to 12 steps")
+  _ = player.press("{up}[[[")
+  expect player.rows(0)[0] == "..G" and player.screen().histories()[0].rows[0][2].mark == "[]"
+  expect player.press("[").contains("at least 3 cells")
+
+  // The example stays marked while the cursor is in the table.
+  _ = player.press("{right.repeat(8)}\t")
+  expect player.marked() == [false, false, true]
+  expect not player.press("]]]").contains("at most")
+  expect player.press("]").contains("at most 30 cells") and player.rows(2)[0].size == 20
+}
+
+test "Space and Enter change a starting cell, or the entry that made any other" {
+  var player = Player.in_level(8)
+  _ = player.press("m\t{up}{left}{each(" ", "\r")}")
+  expect player.rows(0)[0] == "B....B"
+  expect player.press(backspace).contains("No entry made")
+  _ = player.press("{down}{each(" ", "\r")}={each("+", "=")}")
+  expect player.rows(0)[1] == "......" and player.rows(0).size == 8
+  _ = player.press(each(backspace, "\x08", "\x1b[3~"))
+  expect player.rows(0)[1] == "B....B"
+}
+
+test "a click below a history does nothing" {
+  var player = Player.new()
+  before = player.press("m")
+  expect player.click(50, each(9, 10)) == before
+}
+
+test "leaving asks first if there are changes, and only y loses them" {
+  var player = Player.new()
+  level = player.look()
+  changed = player.press("m{each(" ", "+", "[", "\t{up} ")}")
+  asked = player.press(each("q", "\x1b"))
+  expect asked.contains("lose your changes?") and asked.contains("y leave  n or Esc stay")
+  expect player.press("q\r u?") == asked and player.click(8, 14) == asked
+  expect player.press(each("n", "\x1b")) == changed
+  expect player.press(each("qy", "QY", "uq")) == level
+}
+
+const workshop_keys: List<Text> =
+  [up, down, right, left, backspace] + "\t \ru+-[[]]".char_list().map(key => "{key}")
+
+type Action = key(u8) | click(u8, u8)
+type Actions = List<Action> where it.size <= 30
+
+test "whatever is done in the workshop, its histories follow its table, and no level changes" (
+  level_choice: u8,
+  actions: Actions,
+) {
+  var player = Player.in_level(1 + level_choice % levels.all.size)
+  _ = player.press("h m")
+  before = copy player.game.puzzles
+  for action in actions {
+    _ = match action {
+      :key(choice) => player.press(workshop_keys[choice % workshop_keys.size])
+      :click(column, row) => player.click(column % 80, row % 24)
+    }
+
+    screen = player.screen()
+    results = Map.of(screen.rule_table(), line => (line.entry, line.result))
+    expect screen.histories().size == 3
+      and screen.histories().count(history => history.is_marked) == 1
+    for history in screen.histories() {
+      rows = history.rows.map(cells => cells.map(cell => cell.color))
+      for step in 1..rows.size {
+        for column, color in rows[step] {
+          expect results.get(screen_reader.neighborhood(rows[step - 1], column)) == color
+        }
+      }
+    }
+  }
+
+  expect player.game.puzzles == before
+}
