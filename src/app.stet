@@ -1,4 +1,5 @@
 // The whole game's state. Each level keeps its table while the player visits the others.
+import ./level { Level }
 import ./levels
 import ./playground { Playground }
 import ./puzzle { Command, Puzzle }
@@ -17,8 +18,9 @@ pub type App {
   pub ignores_clicks_until: Duration = 0s,
 } where current < puzzles.size
 
-pub fn App.new() -> App {
-  App { puzzles: levels.all.map(played => Puzzle.new(played)) }
+// The puzzles that visitors have kept follow the game's own.
+pub fn App.new(kept: [Level] = []) -> App {
+  App { puzzles: (levels.all + kept).map(played => Puzzle.new(played)) }
 }
 
 pub fn App.puzzle(self) -> read Puzzle { @puzzles[@current] }
@@ -44,3 +46,6 @@ pub fn App.open_workshop(edit self) {
 pub fn App.next_level(edit self) { @current = (@current + 1) % @puzzles.size }
 
 pub fn App.previous_level(edit self) { @current = (@current - 1).floor_mod(@puzzles.size) }
+
+// Moves through the menu, and stops at its ends.
+pub fn App.scroll(edit self, by: Int) { @current = (@current + by).clamp(0, @puzzles.size - 1) }

@@ -25,6 +25,14 @@ pub fn handle(edit game: App, event: Event, corner: (Int, Int)) -> Bool {
       handle_click(edit game, mouse.column - corner.0, mouse.row - corner.1)
       true
     }
+    :mouse(mouse) if mouse.act is :scroll_up | :scroll_down => {
+      is_in_menu = game.screen is :menu and not game.shows_help
+      if is_in_menu {
+        game.scroll(if mouse.act == :scroll_up { -1 } else { 1 })
+      }
+
+      is_in_menu
+    }
     else => false
   }
 }
@@ -67,6 +75,10 @@ fn menu_key(edit game: App, key: Key) -> Bool {
   match key {
     :down => game.next_level()
     :up => game.previous_level()
+    :page_down => game.scroll(layout.menu_height)
+    :page_up => game.scroll(-layout.menu_height)
+    :end => game.scroll(game.puzzles.size)
+    :home => game.scroll(-game.puzzles.size)
     :enter | :char(' ') => game.screen = :puzzle
     :char('q') => ui.quit()
     else => return false
@@ -76,8 +88,9 @@ fn menu_key(edit game: App, key: Key) -> Bool {
 }
 
 fn menu_click(edit game: App, column: Int, row: Int) {
-  index = row - layout.menu_row
-  if 0 <= column < layout.menu_width and 0 <= index < game.puzzles.size {
+  (first, end) = layout.menu_window(game.puzzles.size, game.current)
+  index = first + row - layout.menu_row
+  if 0 <= column < layout.menu_width and first <= index < end {
     game.open_level(index)
     ignore_double_click(edit game)
   }

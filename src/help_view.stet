@@ -7,7 +7,9 @@ import ./paint
 type Keys = List<(Text, Text)>
 
 const in_menu: Keys = [
-  ("↑ ↓", "Choose a level"),
+  ("↑ ↓ or mouse wheel", "Choose a level"),
+  ("PgUp or PgDn", "Go up or down a page"),
+  ("Home or End", "Go to the first or the last level"),
   ("Enter or Space", "Play it"),
   ("Click", "Play that level"),
   ("q", "Quit"),

@@ -14,7 +14,8 @@ pub const keys_row = 23
 
 // The list of levels.
 pub const menu_row = 9
-pub const menu_width = 25
+pub const menu_width = 28
+pub const menu_height = 12
 
 // Two characters side by side are about square.
 pub const cell_width = 2
@@ -25,6 +26,19 @@ pub const arrow_offset = 7
 pub const result_offset = 8
 
 const history_gap = 2
+
+// Returns the first level that the menu shows, and the one after its last. If they don't all fit,
+// it keeps the highlighted one near the middle.
+pub fn menu_window(level_count: Size, highlighted: Size) -> (Size, Size) {
+  require highlighted < level_count
+
+  claim result.0 <= highlighted < result.1 <= level_count
+  claim result.1 - result.0 == min(level_count, menu_height)
+
+  height = min(level_count, menu_height)
+  first = (highlighted - height / 2).clamp(0, level_count - height)
+  (first, first + height)
+}
 
 pub fn table_width(palette: Palette) -> Int { entry_grid.column_count(palette) * entry_width }
 

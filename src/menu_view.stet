@@ -11,7 +11,7 @@ const instructions = "Each cell looks at itself and its two neighbors, and a sma
   + "Edit the table until every example ends in its goal. They all share that one table. If a cell"
   + " surprises you, select it to see which entry made it."
 
-const picture_column = 28
+const picture_column = layout.menu_width + 1
 
 // Rule 30, grown from one cell.
 const picture =
@@ -26,13 +26,7 @@ pub fn draw(edit frame: Frame, game: App) {
   paint.paragraph(edit frame, 2, [Run { text: instructions, style: paint.plain }])
   paint.picture(edit frame, picture_column, layout.menu_row, picture)
 
-  for index, listed in game.puzzles {
-    row = layout.menu_row + index
-    number = "{index + 1}".pad_start(2)
-    label = " {number}  {listed.attempt.level.title}".pad_end(layout.menu_width - 3)
-    frame.put(3, row, label, Style { ..paint.plain, reverse: index == game.current })
-    if listed.was_won { frame.put(1, row, "✓", paint.good) }
-  }
+  draw_list(edit frame, game)
 
   solved = game.puzzles.count(listed => listed.was_won)
   if solved == game.puzzles.size {
@@ -47,4 +41,26 @@ pub fn draw(edit frame: Frame, game: App) {
     ("q", "quit"),
     ("?", "all keys"),
   ])
+}
+
+fn draw_list(edit frame: Frame, game: App) {
+  (first, end) = layout.menu_window(game.puzzles.size, game.current)
+  digits = "{game.puzzles.size}".size
+  for index in first..end {
+    listed = game.puzzles[index]
+    row = layout.menu_row + index - first
+    number = "{index + 1}".pad_start(digits)
+    label = " {number}  {listed.attempt.level.title}".pad_end(layout.menu_width - 3)
+    frame.put(3, row, label, Style { ..paint.plain, reverse: index == game.current })
+    if listed.was_won { frame.put(1, row, "✓", paint.good) }
+  }
+
+  below = game.puzzles.size - end
+  if first > 0 {
+    frame.put(4, layout.menu_row - 1, "↑ {first} more", paint.faint)
+  }
+
+  if below > 0 {
+    frame.put(4, layout.menu_row + layout.menu_height, "↓ {below} more", paint.faint)
+  }
 }

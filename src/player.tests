@@ -2,6 +2,7 @@
 import extra/term_ui as ui
 import extra/tui { Frame }
 import ./app { App }
+import ./level { Level }
 import ./rule { Entry }
 import ./screen_reader { Screen, TableLine }
 import ./view
@@ -20,6 +21,15 @@ pub fn Player.at_menu(size: (Int, Int) = (80, 24)) -> Player {
   _ = player.look()
   player
 }
+
+// A player at the menu of a game that has these puzzles from earlier visitors.
+pub fn Player.after(kept: [Level]) -> Player {
+  var player = Player { game: App.new(kept), session: ui.Session.new((80, 24)) }
+  _ = player.look()
+  player
+}
+
+pub fn Player.highlighted(edit self) -> Text { ui.highlighted_text(@render()).trim() }
 
 pub fn Player.in_level(number: Size) -> Player {
   var player = Player.at_menu()

@@ -513,7 +513,7 @@ test "a double click on a level's name doesn't use up its edit" {
 
 test "a double click on any part of any level's name just opens it" {
   var player = Player.at_menu()
-  (column, row) = (each(0..25), each(9..21))
+  (column, row) = (each(0..28), each(9..21))
   _ = player.click(column, row)
   opened = copy player.game.puzzles
   expect player.game.screen is :puzzle and player.game.current == row - 9
@@ -566,7 +566,7 @@ test "the status line describes the boxed entry, and the help says where Tab goe
 test "a click beside the menu's list opens nothing" {
   var player = Player.at_menu((100, 30))
   before = player.look()
-  (column, row) = each((9, 12), (35, 12), (20, 11), (20, 24))
+  (column, row) = each((9, 12), (38, 12), (20, 11), (20, 24))
   expect player.click(column, row) == before
 }
 
