@@ -71,7 +71,13 @@ fn draw_target(edit frame: Frame, shown: Puzzle, example: Size) {
   }
 
   if wanted.is_met(shown.attempt.rule) {
-    frame.put(left, row + 1, "goal met ✓", paint.good)
+    // A visitor's row may be as narrow as the shorter words.
+    frame.put(
+      left,
+      row + 1,
+      if wanted.target.size >= 5 { "goal met ✓" } else { "goal ✓" },
+      paint.good,
+    )
   } else {
     frame.put(left, row + 1, "goal", paint.faint)
   }

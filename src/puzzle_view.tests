@@ -1,9 +1,13 @@
 // These tests read the drawn level back, and compare it with a plain version of the game's rules.
 import colors { ColorSupport }
+import ./board { Board, Seed }
+import ./design
 import ./entry_grid { Direction }
+import ./level { Level }
 import ./levels
 import ./puzzle { Command }
 import ./rule { Entry, Row }
+import ./samples { Dice, level_board }
 import ./screen_reader { Screen, neighborhood }
 
 fn drawn(shown: Puzzle, has_colors: Bool = true) -> Frame {
@@ -87,8 +91,7 @@ fn expect_drawn(shown: Puzzle, screen: Screen) {
 }
 
 // Returns the level with its known solution entered.
-fn solved(index: Size) -> Puzzle {
-  played = levels.all[index]
+fn solved(played: Level) -> Puzzle {
   var shown = Puzzle.new(played)
   for entry in played.solution.differences(played.starting_rule) {
     shown.apply(:go(:select_entry(entry)))
@@ -100,19 +103,24 @@ fn solved(index: Size) -> Puzzle {
 
 test "every level shows its table, histories and goals in their colors, on every terminal" {
   index = each(0..levels.all.size)
-  var shown = if each(false, true) { solved(index) } else { Puzzle.new(levels.all[index]) }
+  var shown = if each(false, true) {
+    solved(levels.all[index])
+  } else {
+    Puzzle.new(levels.all[index])
+  }
+
   shown.apply(:go(:switch_side))
   for terminal in screen_reader.terminals { expect_drawn(shown, seen_on(terminal, shown)) }
 }
 
 test "gold closes a gap from the left, and blue from the right" {
-  screen = seen_on(each(screen_reader.terminals), solved(7))
+  screen = seen_on(each(screen_reader.terminals), solved(levels.all[7]))
   expect screen.histories()[0].rows[..3].map(cells => cells.map(cell => cell.color))
     == ["G....B", "GG..BB", "GGGBBB"].map(row => rule.parse_row(row))
 }
 
 test "the • marks move along with a stripe" {
-  var shown = solved(2)
+  var shown = solved(levels.all[2])
   shown.apply(:go(:select_entry(Entry { left: :gold, own: :empty, right: :empty })))
   rows = Screen.new(drawn(shown)).histories()[0].rows
   expect rows.map(cells => cells.find_where(cell => cell.mark == "•")) == [none, 4, 5, 6, 7, 8]
@@ -140,4 +148,26 @@ test "without colors, the selected cell's color can still be read" {
   var shown = Puzzle.new(levels.all[7])
   shown.apply(:go(:select_cell(Spot { example: 0, step: 0, column: 5 })))
   expect seen_on(:no_color, shown).histories()[0].rows[0][5].color == :blue
+}
+
+fn expect_playable(made: Board) {
+  kept = design.to_level(made, "Mine")
+  for shown in [Puzzle.new(kept), solved(kept)] {
+    frame = drawn(shown)
+    expect_drawn(shown, Screen.new(frame))
+    message = if shown.attempt.is_won() { "Solved! {kept.lesson}" } else { kept.task }
+    expect frame.text().lines()[1..3].map(line => line.trim()).join(" ") == message
+  }
+}
+
+test "the narrowest, widest and longest examples fit side by side" {
+  (made, widest) =
+    each((level_board("Dust", ".G.>."), 24), (level_board("Meet halfway", ".G.>B"), 15))
+  widths = each([3, 3, widest], [widest, 3, 3], [4, 5, 4])
+  seeds = widths.map(width => Seed { start: rule.single_seed(width), steps: 12 })
+  expect_playable(Board { ..made, seeds })
+}
+
+test "whatever a visitor makes is drawn as any level is" (dice: Dice) {
+  if not design.is_already_won(dice.board()) { expect_playable(dice.board()) }
 }

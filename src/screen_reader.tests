@@ -201,7 +201,7 @@ fn Screen.history(self, column: Int, row: Int) -> History {
   History {
     crosses: List.filled_by(rows[0].size, at => @has_text(column + 2 * at, below, "✗")),
     goal: colors_of(@cells(column, below + 1)),
-    is_met: @has_text(column, below + 2, "goal met ✓"),
+    is_met: ["goal met ✓ ", "goal ✓ "].any(words => @has_text(column, below + 2, words)),
     is_marked: @has_text(column - 1, row - 1, "►"),
     rows,
     column,
