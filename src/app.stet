@@ -14,6 +14,8 @@ pub type App {
   pub screen: Screen = :menu,
   // The list of keys covers that screen.
   pub shows_help: Bool = false,
+  // The puzzle that the last visit to the workshop added.
+  pub readonly just_kept: Size? = none,
   // This is counted from the program's start.
   pub ignores_clicks_until: Duration = 0s,
 } where current < puzzles.size
@@ -40,6 +42,18 @@ pub fn App.open_playground(edit self, seed: Int) {
 
 pub fn App.open_workshop(edit self) {
   @screen = :workshop(Workshop.new(@puzzle().attempt.board(), @puzzle().cursor))
+  @just_kept = none
+}
+
+// Adds a visitor's puzzle after all the others, and shows it in the menu.
+pub fn App.keep(edit self, take made: Level) {
+  claim @puzzles == old @puzzles + [Puzzle.new(made)]
+  claim @current == (old @puzzles).size and @screen is :menu
+
+  @puzzles.push(Puzzle.new(made))
+  @current = @puzzles.size - 1
+  @just_kept = @current
+  @screen = :menu
 }
 
 // The first level follows the last.

@@ -11,8 +11,10 @@ const double_click_time = 500ms
 
 // Returns false if the event means nothing here. `corner` is where the stage is on the terminal.
 pub fn handle(edit game: App, event: Event, corner: (Int, Int)) -> Bool {
+  // No level is ever removed, and only the workshop adds one.
+  claim 0 <= game.puzzles.size - (old game.puzzles).size <= Int(old game.screen is :workshop(_))
+
   // Only the level that's on the screen can change, so the other screens change none.
-  claim game.puzzles.size == (old game.puzzles).size
   claim every index, before in old game.puzzles {
     (old game.screen is :puzzle and index == old game.current) or game.puzzles[index] == before
   }
@@ -21,6 +23,11 @@ pub fn handle(edit game: App, event: Event, corner: (Int, Int)) -> Bool {
     :key(pressed, :plain) => handle_key(edit game, pressed)
     // Some terminals send this for Backspace.
     :key(:char('h'), :ctrl) => handle_key(edit game, :backspace)
+    :paste(text) if is_naming(game) => {
+      :workshop(shop) = edit game.screen else panic("the workshop isn't open")
+      for char in text.chars { shop.type_char(char) }
+      true
+    }
     :mouse(mouse) if mouse.act == :press(:left) => {
       handle_click(edit game, mouse.column - corner.0, mouse.row - corner.1)
       true
@@ -38,6 +45,8 @@ pub fn handle(edit game: App, event: Event, corner: (Int, Int)) -> Bool {
 }
 
 fn handle_key(edit game: App, pressed: Key) -> Bool {
+  if is_naming(game) { return naming_key(edit game, pressed) }
+
   // Caps Lock mustn't make the game seem dead.
   key: Key = if pressed is :char(letter) { :char(letter.lower_ascii()) } else { pressed }
   if game.screen is :workshop(shop) and shop.question is some(:lose_changes) {
@@ -175,6 +184,7 @@ fn workshop_key(edit game: App, key: Key) -> Bool {
   match key {
     :char('q') | :escape if shop.has_changes() => shop.question = :lose_changes
     :char('q') | :escape => game.screen = :puzzle
+    :char('k') => shop.begin_keeping()
     else => shop.apply(workshop_command(key) else return false)
   }
 
@@ -199,7 +209,24 @@ fn leaving_key(edit game: App, key: Key) -> Bool {
   :workshop(shop) = edit game.screen else panic("the workshop isn't open")
   match key {
     :char('y') => game.screen = :puzzle
-    :char('n') | :escape => shop.question = none
+    :char('n') | :escape => shop.dismiss()
+    else => return false
+  }
+
+  true
+}
+
+fn is_naming(game: App) -> Bool {
+  game.screen is :workshop(shop) and shop.question is some(:name(_))
+}
+
+fn naming_key(edit game: App, key: Key) -> Bool {
+  :workshop(shop) = edit game.screen else panic("the workshop isn't open")
+  match key {
+    :char(char) => shop.type_char(char)
+    :backspace => shop.erase_char()
+    :escape => shop.dismiss()
+    :enter => if shop.finish_naming() is some(made) { game.keep(made) }
     else => return false
   }
 

@@ -98,27 +98,31 @@ fn known_solution(made: Board) -> Rule {
   solution
 }
 
-// The words can't say anything about the rows, since they have to be true whatever was made.
-pub fn to_level(made: Board, name: Name) -> Level {
-  require misfit(made.palette, made.seeds) is none, not is_already_won(made)
-
-  claim result.title == name and result.palette == made.palette
-  claim result.examples.size == made.seeds.size
-  claim every index, seed in made.seeds {
-    example = result.examples[index]
+pub spec fn is_made_from(kept: Level, made: Board) -> Bool {
+  has_examples = kept.examples.size == made.seeds.size and every index, seed in made.seeds {
+    example = kept.examples[index]
     example.start == seed.start
       and example.steps == seed.steps
       and rule.is_row_after(example.target, made.rule, seed.start, seed.steps)
   }
 
-  claim every entry: Entry { result.starting_rule.color(entry) == entry.own }
-  claim is_known_solution(result.solution, made)
-  claim result.allowance == result.solution.distance(result.starting_rule)
+  has_examples
+    and kept.palette == made.palette
+    and (every entry: Entry { kept.starting_rule.color(entry) == entry.own })
+    and is_known_solution(kept.solution, made)
+    and kept.allowance == kept.solution.distance(kept.starting_rule)
+}
+
+// The words can't say anything about the rows, since they have to be true whatever was made.
+pub fn to_level(made: Board, name: Name) -> Level {
+  require misfit(made.palette, made.seeds) is none, not is_already_won(made)
+
+  claim result.title == name and is_made_from(result, made)
 
   solution = known_solution(made)
   Level {
     title: name,
-    task: "Someone's table turned each starting row into its goal. Find a table that does too.",
+    task: "Find a table that turns each starting row into its goal, as the maker's did.",
     lesson: "Your histories are the same as the ones that this puzzle's maker had, row for row.",
     palette: made.palette,
     starting_rule: Rule.still(),

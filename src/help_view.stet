@@ -41,6 +41,7 @@ const in_workshop: Keys = on_board + [
   ("]", "Add an empty cell at its right end"),
   ("[", "Remove its last cell"),
   ("u", "Undo"),
+  ("k", "Keep the puzzle, with the last rows as its goals"),
   ("q or Esc", "Go back to the level"),
 ]
 

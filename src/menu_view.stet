@@ -35,6 +35,11 @@ pub fn draw(edit frame: Frame, game: App) {
     paint.status(edit frame, "{solved} of {game.puzzles.size} solved", paint.faint)
   }
 
+  if game.just_kept == game.current {
+    news = "Kept “{game.puzzle().attempt.level.title}” until the game ends."
+    frame.put(picture_column, layout.status_row, news, paint.good)
+  }
+
   paint.key_help(edit frame, [
     ("↑↓", "choose"),
     ("Enter", "play"),

@@ -97,3 +97,7 @@ pub fn Player.rows(edit self, example: Size) -> List<Text> {
     .histories()[example].rows
     .map(cells => cells.map(cell => "{cell.color.symbol}").join(""))
 }
+
+pub fn Player.goals(edit self) -> List<Text> {
+  @screen().histories().map(history => history.goal.map(color => "{color.symbol}").join(""))
+}

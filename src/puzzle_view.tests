@@ -156,7 +156,7 @@ fn expect_playable(made: Board) {
     frame = drawn(shown)
     expect_drawn(shown, Screen.new(frame))
     message = if shown.attempt.is_won() { "Solved! {kept.lesson}" } else { kept.task }
-    expect frame.text().lines()[1..3].map(line => line.trim()).join(" ") == message
+    expect frame.text().lines()[1..3].map(line => line.trim()).join(" ").trim() == message
   }
 }
 

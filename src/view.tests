@@ -185,7 +185,7 @@ test "Triangles won by Rule 122 is called that in the lesson and in the playgrou
 
 // Arrows, and every other key that does something.
 const useful_keys: List<Text> =
-  [up, down, right, left, backspace] + "\t \rhurnpwsxq?m+-[]y".char_list().map(key => "{key}")
+  [up, down, right, left, backspace] + "\t \rhurnpwsxq?m+-[]yk".char_list().map(key => "{key}")
 
 type Action = key(u8) | click(u8, u8)
 type Actions = List<Action> where it.size <= 40
@@ -403,7 +403,9 @@ test "only a press of the left button is a click" {
 
 test "the words and signs on every screen can be read on every color terminal" {
   var player = Player.new()
-  _ = player.press(each("", "\t", "h", "u", "\t ", "\t q", "w", "ppph h", "?", "m]", "m q"))
+  _ = player.press(
+    each("", "\t", "h", "u", "\t ", "\t q", "w", "ppph h", "?", "m]", "m q", "m k\r", "m kx\r")
+  )
   screen_reader.on_terminal(player.render(), each(:true_color, :ansi256, :ansi16)).expect_legible()
 }
 

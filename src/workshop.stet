@@ -1,7 +1,8 @@
 // A copy of a level's board, on which a visitor makes a puzzle. It has no goals and no allowance.
 import ./board { Board, Seed, Spot }
 import ./cursor { Cursor, Motion }
-import ./design { Misfit }
+import ./design { Misfit, Name }
+import ./level { Level }
 import ./rule { Color, Entry, Rule }
 
 // The last four are for the example that was last selected.
@@ -16,10 +17,10 @@ pub type Command =
   | remove_cell
 
 // What the visitor is told about their last command.
-pub type Notice = misfit(Misfit) | no_entry | nothing_to_undo
+pub type Notice = misfit(Misfit) | no_entry | nothing_to_undo | already_won | bad_name
 
-// While one is being asked, keys only answer it.
-pub type Question = lose_changes
+// While one is being asked, keys only answer it. A name holds what's been typed so far.
+pub type Question = lose_changes | name(Text)
 
 pub type Workshop {
   pub readonly board: Board,
@@ -173,4 +174,64 @@ fn Workshop.undo(edit self) {
 fn nearest_cell(shown: Board, spot: Spot) -> Spot {
   seed = shown.seeds[spot.example]
   Spot { ..spot, step: min(spot.step, seed.steps), column: min(spot.column, seed.start.size - 1) }
+}
+
+// Asks for a name, unless the puzzle would be won before it's touched.
+pub fn Workshop.begin_keeping(edit self) {
+  claim is_untouched(old self, self)
+  claim if design.is_already_won(@board) {
+    @notice == :already_won and @question == old @question
+  } else {
+    @question == :name("")
+  }
+
+  if design.is_already_won(@board) {
+    @notice = :already_won
+  } else {
+    @notice = none
+    @question = :name("")
+  }
+}
+
+pub fn Workshop.dismiss(edit self) {
+  claim is_untouched(old self, self)
+
+  @notice = none
+  @question = none
+}
+
+fn Workshop.typed(self) -> Text {
+  some(:name(typed)) = @question else panic("no name is being asked for")
+  typed
+}
+
+// Spaces at the start are dropped at once, so that they take none of the name's room.
+pub fn Workshop.type_char(edit self, char: Char) {
+  typed = @typed()
+  if not design.is_printable(char) or typed.size == design.max_name_size {
+    @notice = :bad_name
+  } else {
+    @notice = none
+    @question = :name("{typed}{char}".trim_start())
+  }
+}
+
+pub fn Workshop.erase_char(edit self) {
+  var typed = @typed()
+  _ = typed.pop()
+  @notice = none
+  @question = :name(typed)
+}
+
+// Returns the puzzle, under the name that's been typed. Returns none if that's blank.
+pub fn Workshop.finish_naming(edit self) -> Level? {
+  claim is_untouched(old self, self)
+  claim if result is some(kept) { design.is_made_from(kept, @board) }
+
+  name = Name.of(@typed().trim()) else {
+    @notice = :bad_name
+    return none
+  }
+
+  design.to_level(@board, name)
 }

@@ -9,7 +9,7 @@ import ./rule { Rule }
 import ./workshop { Notice, Workshop }
 
 const invitation = "Change the table and the starting cells. For the ► example, + and - change its"
-  + " steps, and ] and [ its width."
+  + " steps, and ] and [ its width. Then k keeps the last rows as a puzzle's goals."
 
 pub fn draw(edit frame: Frame, shown: Workshop, has_colors: Bool) {
   draw_header(edit frame, shown)
@@ -25,6 +25,7 @@ pub fn draw(edit frame: Frame, shown: Workshop, has_colors: Bool) {
       paint.status(edit frame, "Leave the workshop, and lose your changes?", paint.bad)
       paint.key_help(edit frame, [("y", "leave"), ("n or Esc", "stay")])
     }
+    some(:name(typed)) => draw_naming(edit frame, typed, shown.notice)
   }
 }
 
@@ -43,6 +44,8 @@ fn notice_text(notice: Notice) -> Text {
     :misfit(misfit) => "Not changed: {misfit.reason()}."
     :no_entry => "No entry made a starting cell. Space changes its color."
     :nothing_to_undo => "There's nothing to undo."
+    :already_won => "Not kept: every row ends as it starts, so the puzzle would already be won."
+    :bad_name => "Use 1 to {design.max_name_size} printable ASCII characters."
   }
 }
 
@@ -60,7 +63,23 @@ fn draw_status(edit frame: Frame, shown: Workshop) {
     ("Space", "change"),
     ("Tab", if shown.cursor.side == :rule_table { "cells" } else { "table" }),
     ("u", "undo"),
+    ("k", "keep"),
     ("q", "back"),
     ("?", "all keys"),
+  ])
+}
+
+fn draw_naming(edit frame: Frame, typed: Str, notice: Notice?) {
+  room = "{typed}_".pad_end(design.max_name_size + 3)
+  frame.put_row(1, layout.status_row, [
+    Run { text: "Type a name: ", style: paint.good },
+    Run { text: room, style: paint.strong },
+    Run { text: notice.map(told => notice_text(told)) else "", style: paint.bad },
+  ])
+
+  paint.key_help(edit frame, [
+    ("Enter", "keep"),
+    ("Backspace", "erase"),
+    ("Esc", "back to the workshop"),
   ])
 }

@@ -2,6 +2,7 @@
 import ./levels
 import ./player { Player, backspace, boxed_line, down, left, right, up }
 import ./rule { Entry }
+import ./samples
 import ./screen_reader
 
 fn Player.marked(edit self) -> List<Bool> {
@@ -126,4 +127,93 @@ test "whatever is done in the workshop, its histories follow its table, and no l
   }
 
   expect player.game.puzzles == before
+}
+
+test "a kept puzzle follows level 12, and plays like any other" {
+  var player = Player.new()
+  player.set_entries(".G.>.")
+  menu = player.press("mkQuick Hum 2\r")
+  expect player.highlighted() == "13  Quick Hum 2" and menu.count("✓") == 0
+  expect menu.contains("1 of 13 solved")
+    and menu.contains("Kept “Quick Hum 2” until the game ends.")
+
+  opened = player.press("\r")
+  expect opened.contains("Level 13: Quick Hum 2") and opened.contains("Edits used: 0 of 1")
+  expect not opened.contains("Solved!")
+  expect player.goals() == [".....GGG..", ".GG.......", "...GGGG..."]
+  expect player.press("h ").contains("Solved!") and not player.press("u").contains("Solved!")
+  expect player.press("w").contains("Playground: Rule 204")
+  dust = player.press("qn")
+  expect dust.contains("Level 1: Dust") and dust.contains("Solved!") and dust.contains("1 of 1")
+  expect player.press("pq").contains("✓  13  Quick Hum 2")
+
+  // It can be the start of another, which may have the same name.
+  expect player.press("\rh m+kQuick Hum 2\r").contains("2 of 14 solved")
+  expect player.highlighted() == "14  Quick Hum 2"
+}
+
+test "a puzzle that's won before it's touched is refused" {
+  var player = Player.new()
+  expect player.press("mk").contains("would already be won")
+  player.set_entries(samples.flips)
+  for example in [2, 1, 0] {
+    _ = player.click_cell(example, 1, 0)
+    _ = player.press("-")
+  }
+
+  expect player.press("k").contains("would already be won")
+  expect player.press("+kFlip\r\r").contains("Edits used: 0 of 8")
+  expect player.goals() == ["GG.GG...GG", ".GG..G..G.", "G..GGGG..G"]
+}
+
+test "a kept puzzle starts with every cell staying as it is, and allows the entries that were used" {
+  (number, changes, allowance, goals) = each(
+    (8, "G..>G BBB>.", 1, ["GGGG.B", "GGGGG.B", ".GGGG.B."]),
+    (10, "", 11, ["....GBB", "...GBG.", "....G.G"]),
+  )
+  var player = Player.in_level(number)
+  _ = player.press("m")
+  player.set_entries(changes)
+  expect player.press("kMine\r\r").contains("Edits used: 0 of {allowance}")
+  expect player.goals().join(" ") == goals.join(" ")
+  expect player.screen().rule_table().all(line => line.result == line.entry.own)
+  while player.press("h").contains("Hint") { _ = player.press(" ") }
+  expect player.look().contains("Solved!")
+}
+
+test "while a name is typed, every printable character is only text" {
+  char = Char(u8(each(32..127)))
+  var player = Player.new()
+  _ = player.press("m ka{char}B\r")
+  expect player.highlighted() == "13  a{char}B"
+}
+
+test "a name loses the spaces at its ends, and what can't be in it" {
+  (keys, name) = each(
+    ("  a  b  ", "a  b"),
+    ("   123456789012345678   ", "123456789012345678"),
+    ("1234567890123456789", "123456789012345678"),
+    ("{backspace}abc{backspace}\x08d", "ad"),
+    ("aé\t{up}b", "ab"),
+    ("\x1b[200~ Past\red \x1b[201~", "Pasted"),
+  )
+  var player = Player.new()
+  expect player.press("m k{keys}\r").contains("Kept “{name}”")
+}
+
+test "the visitor is told why a name or a character is refused" {
+  var player = Player.new()
+  refused = player.press("m k{each("\r", "  \r", "é", "1234567890123456789")}")
+  expect refused.contains("Type a name: ")
+    and refused.contains("1 to 18 printable ASCII characters.")
+  expect not player.press(backspace).contains("ASCII") and player.game.puzzles.size == 12
+}
+
+test "Esc goes back from the name to the workshop as it was, and clicks do nothing meanwhile" {
+  var player = Player.new()
+  before = player.press("m ")
+  naming = player.press("kAb")
+  expect naming.contains("Type a name: Ab_") and player.click(8, 14) == naming
+  expect player.press("\x1b") == before
+  expect player.press("k").contains("Type a name: _")
 }
