@@ -3,7 +3,7 @@ import extra/term_ui as ui
 import extra/tui { Frame }
 import ./app { App }
 import ./level { Level }
-import ./rule { Entry }
+import ./rule
 import ./screen_reader { Screen, TableLine }
 import ./view
 
@@ -80,9 +80,7 @@ pub fn Player.click_cell(edit self, example: Size, step: Size, column: Size) -> 
 // Clicks the results of these entries, as in "G..>G .GG>.", until they have those colors.
 pub fn Player.set_entries(edit self, changes: Str) {
   for change in changes.words() {
-    [left_color, own, right_color, color] =
-      rule.parse_row(change.replace(">", "")) else panic("that isn't a change")
-    entry = Entry { left: left_color, own, right: right_color }
+    (entry, color) = rule.read_change(change) else panic("that isn't a change")
     for _ in 0..2 {
       line = @screen().rule_table().first_where(found => found.entry == entry)
         else panic("there's no such entry")
@@ -93,11 +91,9 @@ pub fn Player.set_entries(edit self, changes: Str) {
 
 // Returns a history's rows as they're written in a level.
 pub fn Player.rows(edit self, example: Size) -> List<Text> {
-  @screen()
-    .histories()[example].rows
-    .map(cells => cells.map(cell => "{cell.color.symbol}").join(""))
+  @screen().histories()[example].rows.map(cells => rule.row_text(cells.map(cell => cell.color)))
 }
 
 pub fn Player.goals(edit self) -> List<Text> {
-  @screen().histories().map(history => history.goal.map(color => "{color.symbol}").join(""))
+  @screen().histories().map(history => rule.row_text(history.goal))
 }

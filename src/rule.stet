@@ -231,22 +231,39 @@ pub fn single_seed(width: Size) -> Row {
   List.filled_by(width, column => if column == width / 2 { Color.gold } else { :empty })
 }
 
-// Reads a row such as "..GB". It's for text in the program's source, so a mistake is a panic.
-pub fn parse_row(text: Str) -> Row {
-  text.char_list().map(symbol => {
-    Color.all.first_where(color => color.symbol == symbol) else panic("{symbol} isn't a color")
-  })
+// Reads a row such as "..GB".
+pub fn read_row(text: Str) -> Row? {
+  var row = List<Color>()
+  for symbol in text.chars {
+    row.push(try Color.all.first_where(color => color.symbol == symbol))
+  }
+
+  row
 }
 
-// Returns this rule with changes such as "G..>G .GG>.", each an entry and then its new color.
+pub fn row_text(row: [Color]) -> Text { row.map(color => "{color.symbol}").join("") }
+
+// Reads a change such as "G..>G", which is an entry and then its new color.
+pub fn read_change(text: Str) -> (Entry, Color)? {
+  (cells, outcome) = text.cut('>')
+  [left, own, right] = try read_row(cells) else return none
+  [color] = try read_row(try outcome) else return none
+  (Entry { left, own, right }, color)
+}
+
+pub fn change_text(entry: Entry, color: Color) -> Text {
+  "{row_text([entry.left, entry.own, entry.right])}>{color.symbol}"
+}
+
+// This is for text in the program's source, so a mistake is a panic.
+pub fn parse_row(text: Str) -> Row { read_row(text) else panic("{text} isn't a row") }
+
+// Returns this rule with changes such as "G..>G .GG>.". They're in the program's source too.
 pub fn Rule.with_changes(self, changes: Str) -> Rule {
   var rule = self
   for change in changes.words() {
-    [left, own, right, color] = parse_row(change.replace(">", "")) else {
-      panic("{change} isn't a change")
-    }
-
-    rule = rule.changed(Entry { left, own, right }, color)
+    (entry, color) = read_change(change) else panic("{change} isn't a change")
+    rule = rule.changed(entry, color)
   }
 
   rule
