@@ -14,6 +14,8 @@ pub type App {
   pub screen: Screen = :menu,
   // The list of keys covers that screen.
   pub shows_help: Bool = false,
+  // Kept puzzles are saved here.
+  pub readonly file: Path? = none,
   // The puzzle that the last visit to the workshop added.
   pub readonly just_kept: Size? = none,
   // This is counted from the program's start.
@@ -21,8 +23,8 @@ pub type App {
 } where current < puzzles.size
 
 // The puzzles that visitors have kept follow the game's own.
-pub fn App.new(kept: [Level] = []) -> App {
-  App { puzzles: (levels.all + kept).map(played => Puzzle.new(played)) }
+pub fn App.new(kept: [Level] = [], take file: Path? = none) -> App {
+  App { puzzles: (levels.all + kept).map(played => Puzzle.new(played)), file }
 }
 
 pub fn App.puzzle(self) -> read Puzzle { @puzzles[@current] }

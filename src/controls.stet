@@ -1,10 +1,14 @@
 // What each key and click does.
+import io
 import extra/term_ui as ui
 import extra/tui { Event, Key }
 import ./app { App }
 import ./cursor { Motion }
 import ./layout
+import ./level { Level }
 import ./puzzle { Command }
+import ./puzzle_file
+import ./puzzle_text { BadLine }
 import ./workshop
 
 const double_click_time = 500ms
@@ -226,11 +230,30 @@ fn naming_key(edit game: App, key: Key) -> Bool {
     :char(char) => shop.type_char(char)
     :backspace => shop.erase_char()
     :escape => shop.dismiss()
-    :enter => if shop.finish_naming() is some(made) { game.keep(made) }
+    :enter => if shop.finish_naming() is some(made) { save_and_keep(edit game, made) }
     else => return false
   }
 
   true
+}
+
+fn save_and_keep(edit game: App, made: Level) {
+  // If there's a file, the menu only gets a puzzle that's in it.
+  claim before App.keep(_, kept) {
+    old game.file is none or puzzle_file.add(kept: kept) returned _
+  }
+
+  if game.file is some(path) {
+    puzzle_file.add(path, made) catch e {
+      :workshop(shop) = edit game.screen else panic("the workshop isn't open")
+      return shop.report_unsaved(match e {
+        io.Error(failure) => "{failure.reason}"
+        BadLine(bad) => "line {bad.number} of the file is damaged"
+      })
+    }
+  }
+
+  game.keep(made)
 }
 
 fn workshop_click(edit game: App, column: Int, row: Int) {

@@ -36,7 +36,13 @@ pub fn draw(edit frame: Frame, game: App) {
   }
 
   if game.just_kept == game.current {
-    news = "Kept “{game.puzzle().attempt.level.title}” until the game ends."
+    name = game.puzzle().attempt.level.title
+    news = if game.file is none {
+      "Kept “{name}” until the game ends."
+    } else {
+      "Saved “{name}” for the next visitor."
+    }
+
     frame.put(picture_column, layout.status_row, news, paint.good)
   }
 

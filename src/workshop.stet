@@ -17,7 +17,13 @@ pub type Command =
   | remove_cell
 
 // What the visitor is told about their last command.
-pub type Notice = misfit(Misfit) | no_entry | nothing_to_undo | already_won | bad_name
+pub type Notice =
+  | misfit(Misfit)
+  | no_entry
+  | nothing_to_undo
+  | already_won
+  | bad_name
+  | not_saved(Text)
 
 // While one is being asked, keys only answer it. A name holds what's been typed so far.
 pub type Question = lose_changes | name(Text)
@@ -197,6 +203,14 @@ pub fn Workshop.dismiss(edit self) {
   claim is_untouched(old self, self)
 
   @notice = none
+  @question = none
+}
+
+// The visitor is back where they were, and can try again.
+pub fn Workshop.report_unsaved(edit self, take reason: Text) {
+  claim is_untouched(old self, self)
+
+  @notice = :not_saved(reason)
   @question = none
 }
 

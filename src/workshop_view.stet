@@ -45,6 +45,7 @@ fn notice_text(notice: Notice) -> Text {
     :no_entry => "No entry made a starting cell. Space changes its color."
     :nothing_to_undo => "There's nothing to undo."
     :already_won => "Not kept: every row ends as it starts, so the puzzle would already be won."
+    :not_saved(reason) => "Not saved: {reason}."
     :bad_name => "Use 1 to {design.max_name_size} printable ASCII characters."
   }
 }

@@ -1,0 +1,35 @@
+// The file that holds visitors' puzzles between games. Several games may share it.
+import io
+import ./level { Level }
+import ./puzzle_text
+
+// The screen stands still while a save waits for another game's.
+const max_wait = 5s
+
+pub fn load(path: Path) -> List<Level> {
+  claim never uses files except [files.read]
+
+  puzzle_text.parse(io.read(path) catch io.Error { reason: :missing, .. } { [] })
+}
+
+// Once this returns, the puzzle is on the disk. It replaces the file in one step, because a crash
+// in the middle of an append could leave half a line, which would stop every later game.
+pub fn add(path: Path, kept: Level) {
+  claim if succeeds { io.update returned _ }
+  claim never uses files except [io.update]
+
+  var proposed: List<u8>? = none
+  io.update(path, wait: max_wait, contents => {
+    longer = puzzle_text.with_puzzle(contents else [], kept)
+    proposed = longer
+    longer
+  }) catch io.Error(failure) {
+    // The last sync can fail when the new file is already in place. Taking the line out again might
+    // remove another game's that looks the same, so finish the save instead.
+    wanted = proposed else fail failure
+    io.update(path, wait: max_wait, contents => {
+      if contents is some(found) and found.starts_with(wanted) { return copy found }
+      fail failure
+    })
+  }
+}

@@ -1,0 +1,151 @@
+// These tests run whole games on one simulated machine, so that they share its disk.
+import io
+import extra/tui { Frame }
+import server/scenarios { HostProcess, becomes_true, read_file, start_command, write_file }
+import ./main
+import ./puzzle_text
+import ./rule
+import ./screen_reader { Screen }
+
+fn frame_of(game: HostProcess) -> Frame {
+  var pane = tui.Pane.new(80, 24, 0)
+  _ = pane.push(game.terminal_output().bytes)
+  pane.frame(0)
+}
+
+// Types the keys, and waits for the screen to show the text.
+fn press(game: HostProcess, keys: Str, wanted: Str) {
+  game.type_text(keys)
+  expect becomes_true(1s, () => frame_of(game).text().contains(wanted))
+}
+
+fn start_game(arguments: Str = "--puzzles puzzles") -> HostProcess {
+  game = start_command(arguments, has_terminal: true)
+  press(game, "", "WRITE THE LOCAL RULE")
+  game
+}
+
+const end_key = "\x1b[F"
+
+// From the menu, these go to Dust and make a puzzle in its workshop.
+const to_dust = "\x1b[H\r"
+const make_sweep = to_dust + "h m"
+
+const make_flips =
+  to_dust + "m" + " \x1b[B".repeat(8) + "\t" + ("\x1b[C".repeat(10) + "-").repeat(2)
+
+const sweep_line = `"One" | ..G..GGG.. 3 | .GG..G..G. 3 | G..GGGG..G 3 | .G.>. | 2 colors`
+
+fn expect_unplayed(game: HostProcess, keys: Str, title: Str, allowance: Int, goals: Str) {
+  press(game, keys, title)
+  text = frame_of(game).text()
+  expect text.contains("Edits used: 0 of {allowance}") and not text.contains("Solved!")
+  histories = Screen.new(frame_of(game), has_colors: false).histories()
+  expect histories.map(history => rule.row_text(history.goal)).join(" ") == goals
+}
+
+test "two games share a file, and the next has all their puzzles, unplayed" with scenarios {
+  scenarios.run(main.main, autostart: false, () => {
+    (first, second) = (start_game(), start_game())
+    press(first, "{make_sweep}kOne\r", "Saved “One” for the next visitor.")
+    press(second, "{make_flips}kTwo\r", "13  Two")
+    press(first, "\rh mkOne\r", "2 of 14 solved")
+    first.signal(:kill)
+    second.signal(:kill)
+
+    third = start_game()
+    press(third, end_key, "0 of 15 solved")
+    expect_unplayed(third, "\r", "Level 15: One", 1, ".....GGG.. .GG....... ...GGGG...")
+    expect_unplayed(third, "p", "Level 14: Two", 8, "GG.GG...GG .GG..G..G. G..GGGG..G")
+    expect_unplayed(third, "p", "Level 13: One", 1, ".....GGG.. .GG....... ...GGGG...")
+
+    (_, some(rest)) = (read_file("puzzles") else "").cut('\n') else panic("there's no line")
+    write_file("puzzles", rest)
+    fourth = start_game()
+    press(fourth, end_key, "14  One")
+    press(fourth, "", "13  Two")
+  })
+}
+
+test "a bad line stops the game from starting, and the file is left alone" with scenarios {
+  (line, reason) = each(
+    ("nonsense", "expected a name, three examples, a solution and the colors, with | between them"),
+    (sweep_line.replace(".G.>.", "G.G>G"), "the puzzle is won before it's touched"),
+  )
+  scenarios.run(main.main, autostart: false, () => {
+    contents = "{sweep_line}\n\n{line}\n"
+    write_file("puzzles", contents)
+    ended = scenarios.run_command("--puzzles puzzles", has_terminal: true)
+    expect ended.exit_code == 1 and read_file("puzzles") == contents
+    expect (ended.stdout + ended.stderr).contains("line 3 of the puzzles: {reason}")
+  })
+}
+
+test "a last line needs no ending" with scenarios {
+  scenarios.run(main.main, autostart: false, () => {
+    write_file("puzzles", sweep_line)
+    press(start_game(), "{make_flips}kTwo\r", "Saved “Two”")
+    next = start_game()
+    press(next, end_key, "14  Two")
+    press(next, "", "13  One")
+  })
+}
+
+test "a failed save adds nothing, and can be tried again" with scenarios {
+  scenarios.run(main.main, autostart: false, () => {
+    scenarios.main_host().run_function(() => io.make_folders("day"))
+    game = start_game("--puzzles day/puzzles")
+    scenarios.main_host().run_function(() => io.remove("day"))
+    press(game, "{make_sweep}+", "Steps: 4")
+    before = frame_of(game).text().lines()[..22].join("\n")
+    press(game, "kOne\r", "Not saved: no such file or folder.")
+    expect frame_of(game).text().starts_with(before)
+    press(game, "u", "Steps: 3")
+
+    scenarios.main_host().run_function(() => io.make_folders("day"))
+    press(game, "kOne\r", "1 of 13 solved")
+    expect read_file("day/puzzles") == "{sweep_line}\n"
+    press(start_game("--puzzles day/puzzles"), "", "0 of 13 solved")
+  })
+}
+
+test "a puzzle isn't saved to a file that has been damaged since the start" with scenarios {
+  scenarios.run(main.main, autostart: false, () => {
+    game = start_game()
+    write_file("puzzles", "\nnonsense")
+    press(game, "{make_sweep}kOne\r", "Not saved: line 2 of the file is damaged.")
+    press(game, "qq", "1 of 12 solved")
+    expect read_file("puzzles") == "\nnonsense"
+  })
+}
+
+test "without the option, nothing is written" with scenarios {
+  scenarios.run(main.main, autostart: false, () => {
+    press(start_game(""), "{make_sweep}kQuick Hum 2\r", "until the game ends")
+    expect scenarios.count_writes_containing("Quick Hum 2") == 0
+    press(start_game(""), "", "0 of 12 solved")
+  })
+}
+
+test "whatever fails while two games save at once, each that says so has saved" with scenarios {
+  set_time_limit(120s)
+  scenarios.run(main.main, autostart: false, () => {
+    write_file("puzzles", sweep_line)
+    games = [("Ann", start_game()), ("Bob", start_game())]
+    for (name, game) in games { press(game, "{make_sweep}k{name}", "{name}_") }
+    simulate(() => {
+      for (_, game) in games { game.type_text("\r") }
+      scenarios.wait(6s)
+    })
+
+    scenarios.power_loss()
+    names = puzzle_text.parse(read_file("puzzles") else "").map(kept => kept.title)
+    expect names.first() == "One" and Set.of(names).size == names.size
+    for (name, game) in games {
+      if game.terminal_output().contains("Saved “") { expect names.has(name) }
+    }
+
+    // This isn't met by games that never save.
+    press(start_game(), "{make_sweep}kLast\r", "Saved “Last”")
+  })
+}
