@@ -1,7 +1,7 @@
 // What a visitor may make, and how it becomes a level. The workshop and the file both go by this.
 import ./board { Board, Seed }
 import ./level { Example, Level }
-import ./rule { Entry, Palette, Rule }
+import ./rule { Color, Entry, Palette, Rule }
 
 pub const min_cells = 3
 pub const max_steps = 12
@@ -68,7 +68,15 @@ fn uses_entry(seed: Seed, tried: Rule, entry: Entry) -> Bool {
 
   rows = tried.history(seed.start, seed.steps)
   for step in 1..rows.size {
+    invariant every done in 1..step {
+      every column in 0..seed.start.size {
+        not rule.is_cause(entry, tried, seed.start, done, column)
+      }
+    }
+
     for column in 0..seed.start.size {
+      invariant every done in 0..column { not rule.is_cause(entry, tried, seed.start, step, done) }
+
       if rule.entry_at(rows[step - 1], column) == entry { return true }
     }
   }
@@ -77,25 +85,67 @@ fn uses_entry(seed: Seed, tried: Rule, entry: Entry) -> Bool {
 }
 
 // The maker's table, except that an entry which produced no cell leaves its cell alone.
+spec fn solution_color(made: Board, entry: Entry) -> Color {
+  is_used = made.palette.has_entry(entry)
+    and any seed in made.seeds { is_used_in(seed, made.rule, entry) }
+  if is_used { made.rule.color(entry) } else { entry.own }
+}
+
 spec fn is_known_solution(solution: Rule, made: Board) -> Bool {
-  every entry: Entry {
-    is_used = made.palette.has_entry(entry)
-      and any seed in made.seeds { is_used_in(seed, made.rule, entry) }
-    solution.color(entry) == if is_used { made.rule.color(entry) } else { entry.own }
-  }
+  every entry: Entry { solution.color(entry) == solution_color(made, entry) }
 }
 
 fn known_solution(made: Board) -> Rule {
   claim is_known_solution(result, made)
 
   var solution = Rule.still()
-  for entry in made.palette.entries() {
+  entries = made.palette.entries()
+  for index, entry in entries {
+    invariant every other: Entry {
+      solution.color(other)
+        == if entries[..index].has(other) { solution_color(made, other) } else { other.own }
+    }
+
     if made.seeds.any(seed => uses_entry(seed, made.rule, entry)) {
       solution = solution.changed(entry, made.rule.color(entry))
     }
   }
 
   solution
+}
+
+// Leaving out the unused entries changes no cell, so the known solution wins, in the maker's way.
+pub proof fn solution_gives_same_cell(
+  made: Board,
+  solution: Rule,
+  example: Size,
+  step: Int,
+  column: Int,
+) {
+  require is_known_solution(solution, made), example < made.seeds.size
+  require step <= made.seeds[example].steps
+
+  spec start = made.seeds[example].start
+  claim rule.color_after(solution, start, step, column)
+    == rule.color_after(made.rule, start, step, column)
+
+  if step > 0 and 0 <= column < start.size {
+    solution_gives_same_cell(made, solution, example, step - 1, column - 1)
+    solution_gives_same_cell(made, solution, example, step - 1, column)
+    solution_gives_same_cell(made, solution, example, step - 1, column + 1)
+    rule.history_keeps_to(made.palette, made.rule, start, step - 1, column - 1)
+    rule.history_keeps_to(made.palette, made.rule, start, step - 1, column)
+    rule.history_keeps_to(made.palette, made.rule, start, step - 1, column + 1)
+    spec above = Entry {
+      left: rule.color_after(made.rule, start, step - 1, column - 1),
+      own: rule.color_after(made.rule, start, step - 1, column),
+      right: rule.color_after(made.rule, start, step - 1, column + 1),
+    }
+
+    prove rule.is_cause(above, made.rule, start, step, column)
+    prove is_used_in(made.seeds[example], made.rule, above)
+    prove solution.color(above) == solution_color(made, above)
+  }
 }
 
 pub spec fn is_made_from(kept: Level, made: Board) -> Bool {

@@ -150,6 +150,8 @@ pub fn Workshop.apply(edit self, command: Command) {
 fn Workshop.set_entry(edit self, entry: Entry, color: Color) {
   if @board.rule.color(entry) == color { return }
   @earlier.push(@board)
+
+  // allow(slow-guard): it looks at 27 entries, once for a key press.
   @board = Board { ..@board, rule: @board.rule.changed(entry, color) }
 }
 
@@ -163,6 +165,8 @@ fn Workshop.set_seed(edit self, take seed: Seed) {
   }
 
   @earlier.push(@board)
+
+  // allow(slow-guard): it looks at 30 cells, once for a key press.
   @board = Board { ..@board, seeds }
   @cursor.spot = nearest_cell(@board, @cursor.spot)
 }
@@ -221,6 +225,8 @@ fn Workshop.typed(self) -> Text {
 
 // Spaces at the start are dropped at once, so that they take none of the name's room.
 pub fn Workshop.type_char(edit self, char: Char) {
+  claim is_untouched(old self, self)
+
   typed = @typed()
   if not design.is_printable(char) or typed.size == design.max_name_size {
     @notice = :bad_name
@@ -231,6 +237,8 @@ pub fn Workshop.type_char(edit self, char: Char) {
 }
 
 pub fn Workshop.erase_char(edit self) {
+  claim is_untouched(old self, self)
+
   var typed = @typed()
   _ = typed.pop()
   @notice = none
