@@ -1,9 +1,11 @@
 // Types into the built program, PROGRAM, on a terminal of its own, and checks what it draws.
 //
-// Keep this to starting, a key or two and quitting. Test whole screens with a ui.Session.
+// Keep this to what needs the real terminal, disk or speed. Test whole screens with a ui.Session.
 import exec
+import io
 import net
 import settings
+import system
 import tasks
 import extra/tui
 
@@ -15,8 +17,9 @@ fn wait_for(terminal: net.Conn, edit screen: tui.Pane, text: Str) {
   }
 }
 
-fn main() {
-  program = settings.program("PROGRAM") else panic("PROGRAM isn't set")
+type Game { child: exec.Child, screen: tui.Pane }
+
+fn Game.new(command: exec.Command) -> Game {
   options = exec.Start {
     input: :terminal,
     output: :terminal,
@@ -25,17 +28,65 @@ fn main() {
     input_permit: exec.any_input(),
   }
 
-  :started(child) = exec.start(program, options) else panic("it didn't start")
-  terminal = Exec.stream(child, :input) else panic("it has no terminal")
-  var screen = tui.Pane.new(80, 24, 0)
-  wait_for(terminal, edit screen, "WRITE THE LOCAL RULE")
-  terminal.add("\r".bytes)
-  wait_for(terminal, edit screen, "Level 1: Dust")
-  terminal.add("\t ".bytes)
-  wait_for(terminal, edit screen, "Solved!")
-  terminal.add("qq".bytes)
+  :started(child) = exec.start(command, options) else panic("it didn't start")
+  var game = Game { child, screen: tui.Pane.new(80, 24, 0) }
+  game.press("", "WRITE THE LOCAL RULE")
+  game
+}
+
+fn Game.press(edit self, keys: Str, wanted: Str) {
+  terminal = Exec.stream(@child, :input) else panic("it has no terminal")
+  terminal.add(keys.bytes)
+  wait_for(terminal, edit @screen, wanted)
+}
+
+// Quits from the menu.
+fn Game.quit(self) {
+  terminal = Exec.stream(@child, :input) else panic("it has no terminal")
+  terminal.add("q".bytes)
 
   // Read to the end, since it can't end while the terminal's buffer is full.
   while tasks.limit_waits(10s, () => terminal.next()) is not none {}
-  if not exec.wait_for_end(child) is :exited(0) { panic("it didn't end cleanly") }
+  if not exec.wait_for_end(@child) is :exited(0) { panic("it didn't end cleanly") }
+}
+
+fn win_a_level(program: system.Setting) {
+  var game = Game.new("{program}")
+  game.press("\r", "Level 1: Dust")
+  game.press("\t ", "Solved!")
+  game.press("q", "1 of 12 solved")
+  game.quit()
+}
+
+// The program's limits have to allow the file in a folder that's newer than the program.
+fn save_while_the_folder_comes_and_goes(program: system.Setting) {
+  io.make_folders("day")
+  var game = Game.new("{program} --puzzles day/puzzles")
+  io.remove("day")
+  game.press("\rh mkOne\r", "Not saved")
+  io.make_folders("day")
+  game.press("kOne\r", "1 of 13 solved")
+  game.quit()
+
+  var next = Game.new("{program} --puzzles day/puzzles")
+  next.press("", "0 of 13 solved")
+  next.quit()
+}
+
+// Each of these has as many cells, steps and letters as it can.
+fn save_after_a_thousand_puzzles(program: system.Setting) {
+  line =
+    `"123456789012345678" | G..B...G.. 12 | BG..G.BB 12 | GBG 12 | G..>B B..>G .G.>. | 3 colors`
+  io.save("many", "{line}\n".repeat(1000))
+  var game = Game.new("{program} --puzzles many")
+  game.press("\x1b[F\r", "Level 1012: 123456789012345678")
+  game.press("h h h mkNewest\r", "1013  Newest")
+  game.quit()
+}
+
+fn main() {
+  program = settings.text("PROGRAM") else panic("PROGRAM isn't set")
+  win_a_level(program)
+  save_while_the_folder_comes_and_goes(program)
+  save_after_a_thousand_puzzles(program)
 }
