@@ -42,11 +42,11 @@ None.
 - Leaving asks first if the table, the rows or the steps differ from what the workshop opened with. Only y then leaves, and n or Esc stays.
 - A kept puzzle's goals are the last rows, and its starting table leaves every cell alone. Its known solution is the entries that differ from that table and produced some cell, and its allowance is their number. It's refused if the starting table wins.
 - A name has 1 to 18 printable ASCII characters, and no space at either end. Any other character, or a 19th, is refused as it's typed. Names may repeat.
-- Kept puzzles follow level 12, oldest first.
+- Kept puzzles follow level 12, oldest first. In the menu, ↑ and ↓ go round, but pages and the wheel stop at the ends.
 
 ### The file of puzzles
 - It's read at the start, so a game doesn't see what another keeps until then. A missing file has no puzzles.
 - A line that's damaged, or that the workshop couldn't have kept, stops the game from starting. That includes a solution with an entry that's listed twice, changes nothing or produces no cell.
 - Lines may end in CR LF, the last needs no ending, and a byte-order mark is skipped.
 - A save only adds a line. It fails if the file now has a bad line, since the puzzle wouldn't come back, or if another game holds the file for 5 seconds.
-- After a failed save, the workshop is as it was before k, and the menu has nothing new.
+- After a failed save, the workshop is as it was before k, and the menu has nothing new. Only if the disk fails a save's last sync twice can the file have a puzzle that the game said wasn't saved.
