@@ -23,6 +23,11 @@ pub fn handle(edit game: App, event: Event, corner: (Int, Int)) -> Bool {
     (old game.screen is :puzzle and index == old game.current) or game.puzzles[index] == before
   }
 
+  // If there's a file, the menu only gets a puzzle that's in it.
+  claim before App.keep(_, kept) {
+    old game.file is none or puzzle_file.add(kept: kept) returned _
+  }
+
   match event {
     :key(pressed, :plain) => handle_key(edit game, pressed)
     // Some terminals send this for Backspace.
@@ -238,11 +243,6 @@ fn naming_key(edit game: App, key: Key) -> Bool {
 }
 
 fn save_and_keep(edit game: App, made: Level) {
-  // If there's a file, the menu only gets a puzzle that's in it.
-  claim before App.keep(_, kept) {
-    old game.file is none or puzzle_file.add(kept: kept) returned _
-  }
-
   if game.file is some(path) {
     puzzle_file.add(path, made) catch e {
       :workshop(shop) = edit game.screen else panic("the workshop isn't open")

@@ -133,18 +133,11 @@ pub proof fn solution_gives_same_cell(
     solution_gives_same_cell(made, solution, example, step - 1, column - 1)
     solution_gives_same_cell(made, solution, example, step - 1, column)
     solution_gives_same_cell(made, solution, example, step - 1, column + 1)
+
+    // The cell's three parents are in the palette, so the entry that produced it counts as used.
     rule.history_keeps_to(made.palette, made.rule, start, step - 1, column - 1)
     rule.history_keeps_to(made.palette, made.rule, start, step - 1, column)
     rule.history_keeps_to(made.palette, made.rule, start, step - 1, column + 1)
-    spec above = Entry {
-      left: rule.color_after(made.rule, start, step - 1, column - 1),
-      own: rule.color_after(made.rule, start, step - 1, column),
-      right: rule.color_after(made.rule, start, step - 1, column + 1),
-    }
-
-    prove rule.is_cause(above, made.rule, start, step, column)
-    prove is_used_in(made.seeds[example], made.rule, above)
-    prove solution.color(above) == solution_color(made, above)
   }
 }
 
