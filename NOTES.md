@@ -13,6 +13,8 @@ None.
 7. My table changes only when I change an entry, put one back, undo or reset.
 8. Nothing in the workshop changes a level's table or its undos.
 9. Once the game says that my puzzle is saved, it comes back exactly as I made it, whatever is kept afterward and however the game ends.
+10. The table that I pressed b on is the table that the player starts from, entry for entry.
+11. The entries that I was given cost me no edits, and a reset goes back to them.
 
 ## Other rules that a player would notice
 - The allowance is a hard limit: a change that would pass it is refused. Winning looks only at the endings.
@@ -36,17 +38,20 @@ None.
 - Help lists the keys of the screen that it was opened from. The next key or click only closes it.
 
 ### The workshop
-- It opens with the level's selection. A star marks each entry that doesn't leave its cell alone.
+- It opens with the level's selection, and with the starting table that leaves every cell alone, whatever the level's is.
+- b makes the present table the starting table, in one change that u undoes, and says so. It leaves the entries, rows, steps and selection alone.
+- A star marks each entry that differs from the starting table, and Backspace gives an entry that table's color.
 - An example has 1 to 12 steps, and a row at least 3 cells. Together the rows have at most 30, or 21 with three colors. A change that's refused, or that changes nothing, takes no undo.
 - If the selected cell is removed, the nearest one in its example is selected.
-- Leaving asks first if the table, the rows or the steps differ from what the workshop opened with. Only y then leaves, and n or Esc stays.
-- A kept puzzle's goals are the last rows, and its starting table leaves every cell alone. Its known solution is the entries that differ from that table and produced some cell, and its allowance is their number. It's refused if the starting table wins.
+- Leaving asks first if the table, the starting table, the rows or the steps differ from what the workshop opened with. Only y then leaves, and n or Esc stays.
+- A kept puzzle's goals are the last rows, and it opens on the whole starting table, even entries that produce no cell. Its known solution is that table with the starred entries that produced some cell, and its allowance is their number. It's refused if the starting table gives the same last rows, even by other histories.
 - A name has 1 to 18 printable ASCII characters, and no space at either end. Any other character, or a 19th, is refused as it's typed. Names may repeat.
 - Kept puzzles follow level 12, oldest first. In the menu, ↑ and ↓ go round, but pages and the wheel stop at the ends.
 
 ### The file of puzzles
 - It's read at the start, so a game doesn't see what another keeps until then. A missing file has no puzzles.
-- A line that's damaged, or that the workshop couldn't have kept, stops the game from starting. That includes a solution with an entry that's listed twice, changes nothing or produces no cell.
+- A line that's damaged, or that the workshop couldn't have kept, stops the game from starting. That includes a starting table or a solution with an entry that's listed twice or changes nothing, and a solution with one that produces no cell.
+- A line lists a starting table only if that changes some cell, so other puzzles are written as they were before there was b.
 - Lines may end in CR LF, the last needs no ending, and a byte-order mark is skipped.
 - A save only adds a line. It fails if the file now has a bad line, since the puzzle wouldn't come back, or if another game holds the file for 5 seconds.
 - After a failed save, the workshop is as it was before k, and the menu has nothing new. Only if the disk fails a save's last sync twice can the file have a puzzle that the game said wasn't saved.
