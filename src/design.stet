@@ -1,7 +1,7 @@
 // What a visitor may make, and how it becomes a level. The workshop and the file both go by this.
 import ./board { Board, Seed }
 import ./level { Example, Level }
-import ./rule { Color, Entry, Palette, Rule }
+import ./rule { Color, Entry, Palette, Row, Rule }
 
 pub const min_cells = 3
 pub const max_steps = 12
@@ -47,13 +47,26 @@ pub fn misfit(palette: Palette, seeds: [Seed]) -> Misfit? {
 
 pub fn cell_count(seeds: [Seed]) -> Int { seeds.sum(seed => seed.start.size) }
 
-// Whether every history ends as it starts, so that the starting table would win.
-pub fn is_already_won(made: Board) -> Bool {
-  claim result == every seed in made.seeds {
-    rule.is_row_after(seed.start, made.rule, seed.start, seed.steps)
+// A puzzle that's being made: the maker's board, and the table that its player will start from.
+pub data Draft { board: Board, starting_rule: Rule }
+  where starting_rule.keeps_to(board.palette, starting_rule)
+
+// The player gets no head start.
+pub fn Draft.new(take made: Board) -> Draft { Draft { board: made, starting_rule: Rule.still() } }
+
+fn last_row(seed: Seed, tried: Rule) -> Row { tried.history(seed.start, seed.steps)[seed.steps] }
+
+// Whether the starting table gives the same last rows as the maker's, so that it would win.
+pub fn is_already_won(draft: Draft) -> Bool {
+  claim result == every seed in draft.board.seeds {
+    every column in 0..seed.start.size {
+      rule.color_after(draft.starting_rule, seed.start, seed.steps, column)
+        == rule.color_after(draft.board.rule, seed.start, seed.steps, column)
+    }
   }
 
-  made.seeds.all(seed => made.rule.history(seed.start, seed.steps)[seed.steps] == seed.start)
+  made = draft.board
+  made.seeds.all(seed => last_row(seed, draft.starting_rule) == last_row(seed, made.rule))
 }
 
 // The entry produced some cell of this history.
@@ -84,26 +97,32 @@ fn uses_entry(seed: Seed, tried: Rule, entry: Entry) -> Bool {
   false
 }
 
-// The maker's table, except that an entry which produced no cell leaves its cell alone.
-spec fn solution_color(made: Board, entry: Entry) -> Color {
+// The maker's table, except that an entry which produced no cell is as the player was given it.
+spec fn solution_color(draft: Draft, entry: Entry) -> Color {
+  made = draft.board
   is_used = made.palette.has_entry(entry)
     and any seed in made.seeds { is_used_in(seed, made.rule, entry) }
-  if is_used { made.rule.color(entry) } else { entry.own }
+  if is_used { made.rule.color(entry) } else { draft.starting_rule.color(entry) }
 }
 
-spec fn is_known_solution(solution: Rule, made: Board) -> Bool {
-  every entry: Entry { solution.color(entry) == solution_color(made, entry) }
+spec fn is_known_solution(solution: Rule, draft: Draft) -> Bool {
+  every entry: Entry { solution.color(entry) == solution_color(draft, entry) }
 }
 
-fn known_solution(made: Board) -> Rule {
-  claim is_known_solution(result, made)
+fn known_solution(draft: Draft) -> Rule {
+  claim is_known_solution(result, draft)
 
-  var solution = Rule.still()
+  made = draft.board
+  var solution = draft.starting_rule
   entries = made.palette.entries()
   for index, entry in entries {
     invariant every other: Entry {
       solution.color(other)
-        == if entries[..index].has(other) { solution_color(made, other) } else { other.own }
+        == if entries[..index].has(other) {
+          solution_color(draft, other)
+        } else {
+          draft.starting_rule.color(other)
+        }
     }
 
     if made.seeds.any(seed => uses_entry(seed, made.rule, entry)) {
@@ -116,23 +135,24 @@ fn known_solution(made: Board) -> Rule {
 
 // Leaving out the unused entries changes no cell, so the known solution wins, in the maker's way.
 pub proof fn solution_gives_same_cell(
-  made: Board,
+  draft: Draft,
   solution: Rule,
   example: Size,
   step: Int,
   column: Int,
 ) {
-  require is_known_solution(solution, made), example < made.seeds.size
-  require step <= made.seeds[example].steps
+  require is_known_solution(solution, draft), example < draft.board.seeds.size
+  require step <= draft.board.seeds[example].steps
 
+  spec made = draft.board
   spec start = made.seeds[example].start
   claim rule.color_after(solution, start, step, column)
     == rule.color_after(made.rule, start, step, column)
 
   if step > 0 and 0 <= column < start.size {
-    solution_gives_same_cell(made, solution, example, step - 1, column - 1)
-    solution_gives_same_cell(made, solution, example, step - 1, column)
-    solution_gives_same_cell(made, solution, example, step - 1, column + 1)
+    solution_gives_same_cell(draft, solution, example, step - 1, column - 1)
+    solution_gives_same_cell(draft, solution, example, step - 1, column)
+    solution_gives_same_cell(draft, solution, example, step - 1, column + 1)
 
     // The cell's three parents are in the palette, so the entry that produced it counts as used.
     rule.history_keeps_to(made.palette, made.rule, start, step - 1, column - 1)
@@ -141,7 +161,8 @@ pub proof fn solution_gives_same_cell(
   }
 }
 
-pub spec fn is_made_from(kept: Level, made: Board) -> Bool {
+pub spec fn is_made_from(kept: Level, draft: Draft) -> Bool {
+  made = draft.board
   has_examples = kept.examples.size == made.seeds.size and every index, seed in made.seeds {
     example = kept.examples[index]
     example.start == seed.start
@@ -151,30 +172,31 @@ pub spec fn is_made_from(kept: Level, made: Board) -> Bool {
 
   has_examples
     and kept.palette == made.palette
-    and (every entry: Entry { kept.starting_rule.color(entry) == entry.own })
-    and is_known_solution(kept.solution, made)
+    and kept.starting_rule == draft.starting_rule
+    and is_known_solution(kept.solution, draft)
     and kept.allowance == kept.solution.distance(kept.starting_rule)
 }
 
 // The words can't say anything about the rows, since they have to be true whatever was made.
-pub fn to_level(made: Board, name: Name) -> Level {
-  require misfit(made.palette, made.seeds) is none, not is_already_won(made)
+pub fn to_level(draft: Draft, name: Name) -> Level {
+  require misfit(draft.board.palette, draft.board.seeds) is none, not is_already_won(draft)
 
-  claim result.title == name and is_made_from(result, made)
+  claim result.title == name and is_made_from(result, draft)
 
-  solution = known_solution(made)
+  Draft { board: made, starting_rule } = draft
+  solution = known_solution(draft)
   Level {
     title: name,
     task: "Find a table that turns each starting row into its goal, as the maker's did.",
     lesson: "Your histories are the same as the ones that this puzzle's maker had, row for row.",
     palette: made.palette,
-    starting_rule: Rule.still(),
+    starting_rule,
     solution,
-    allowance: solution.distance(Rule.still()),
+    allowance: solution.distance(starting_rule),
     examples: made.seeds.map(seed => Example {
       start: seed.start,
       steps: seed.steps,
-      target: made.rule.history(seed.start, seed.steps)[seed.steps],
+      target: last_row(seed, made.rule),
     }),
   }
 }

@@ -1,6 +1,6 @@
 import ./design
 import ./player { Player, down, up }
-import ./samples { level_board }
+import ./samples { level_draft }
 
 const page_up = "\x1b[5~"
 const page_down = "\x1b[6~"
@@ -13,7 +13,7 @@ const wheel_down = "\x1b[<65;9;12M"
 fn name_of(number: Int) -> design.Name { "Puzzle {number}".pad_end(18, '!') }
 
 fn after_visitors(count: Size) -> Player {
-  made = level_board("Dust", ".G.>.")
+  made = level_draft("Dust", ".G.>.")
   Player.after(List.filled_by(count, index => design.to_level(made, name_of(13 + index))))
 }
 

@@ -1,10 +1,10 @@
 import system { FakeDisk }
 import ./design
-import ./samples { level_board }
+import ./samples { level_draft }
 
 with Fs, Disk, FileInfo, FileControl = FakeDisk.new()
 
-fn named(name: design.Name) -> Level { design.to_level(level_board("Dust", ".G.>."), name) }
+fn named(name: design.Name) -> Level { design.to_level(level_draft("Dust", ".G.>."), name) }
 
 // Returns whether the game would say that the puzzle is saved.
 fn is_saved(name: design.Name) -> Bool {

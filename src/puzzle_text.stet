@@ -4,7 +4,7 @@
 //
 // The colors come last, so that a line which was cut short can't pass for another puzzle.
 import ./board { Board, Seed }
-import ./design { Name }
+import ./design { Draft, Name }
 import ./level { Level }
 import ./rule { Palette, Rule }
 
@@ -71,11 +71,11 @@ fn parse_line(bytes: [u8]) -> Level {
   seeds = rest[..3].map(field => parse_seed(field, palette))
   if design.misfit(palette, seeds) is some(misfit) { fail Flaw { reason: misfit.reason() } }
   made = Board { palette, rule: parse_solution(rest[3], palette), seeds }
-  if design.is_already_won(made) {
+  if design.is_already_won(Draft(made)) {
     fail Flaw { reason: "the puzzle is won before it's touched" }
   }
 
-  kept = design.to_level(made, name)
+  kept = design.to_level(Draft(made), name)
   if made.rule.differences(kept.solution).first() is some(entry) {
     fail Flaw { reason: "{rule.change_text(entry, made.rule.color(entry))} produces no cell" }
   }

@@ -1,8 +1,8 @@
-import ./samples { Dice, level_board }
+import ./samples { Dice, level_draft }
 
 const good = `"Quick Hum 2" | ..G..GGG.. 3 | .GG..G..G. 3 | G..GGGG..G 3 | .G.>. | 2 colors`
 
-fn quick_hum() -> Level { design.to_level(level_board("Dust", ".G.>."), "Quick Hum 2") }
+fn quick_hum() -> Level { design.to_level(level_draft("Dust", ".G.>."), "Quick Hum 2") }
 
 test "a line is written and read in the documented form" {
   expect line(quick_hum()) == good and parse(good) == [quick_hum()]
@@ -83,8 +83,8 @@ test "whatever is kept, under any name, comes back exactly and in order" (visits
   for visit in visits {
     typed = visit.letters[..1 + visit.size % 18].map(choice => "{Char(32 + choice % 95)}").join("")
     name = Name.of(typed.trim()) else continue
-    if design.is_already_won(visit.dice.board()) { continue }
-    kept = design.to_level(visit.dice.board(), name)
+    if design.is_already_won(Draft(visit.dice.board())) { continue }
+    kept = design.to_level(Draft(visit.dice.board()), name)
     contents = with_puzzle(contents, kept)
     made.push(kept)
     expect parse(contents) == made
@@ -93,7 +93,7 @@ test "whatever is kept, under any name, comes back exactly and in order" (visits
 
 test "a name that looks like the rest of a line comes back" {
   kept = design.to_level(
-    level_board("Dust", ".G.>."),
+    level_draft("Dust", ".G.>."),
     each("|", "||||||", "a | b", `"`, `a" | "b`, "| 2 colors"),
   )
   expect parse(line(kept)) == [kept]

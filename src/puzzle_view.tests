@@ -1,7 +1,7 @@
 // These tests read the drawn level back, and compare it with a plain version of the game's rules.
 import colors { ColorSupport }
 import ./board { Board, Seed }
-import ./design
+import ./design { Draft }
 import ./entry_grid { Direction }
 import ./level { Level }
 import ./levels
@@ -150,7 +150,7 @@ test "without colors, the selected cell's color can still be read" {
   expect seen_on(:no_color, shown).histories()[0].rows[0][5].color == :blue
 }
 
-fn expect_playable(made: Board) {
+fn expect_playable(made: Draft) {
   kept = design.to_level(made, "Mine")
   for shown in [Puzzle.new(kept), solved(kept)] {
     frame = drawn(shown)
@@ -165,9 +165,9 @@ test "the narrowest, widest and longest examples fit side by side" {
     each((level_board("Dust", ".G.>."), 24), (level_board("Meet halfway", ".G.>B"), 15))
   widths = each([3, 3, widest], [widest, 3, 3], [4, 5, 4])
   seeds = widths.map(width => Seed { start: rule.single_seed(width), steps: 12 })
-  expect_playable(Board { ..made, seeds })
+  expect_playable(Draft(Board { ..made, seeds }))
 }
 
 test "whatever a visitor makes is drawn as any level is" (dice: Dice) {
-  if not design.is_already_won(dice.board()) { expect_playable(dice.board()) }
+  if not design.is_already_won(dice.draft()) { expect_playable(dice.draft()) }
 }

@@ -1,6 +1,6 @@
 // Boards for the tests of what visitors make.
 import ./board { Board, Seed }
-import ./design
+import ./design { Draft }
 import ./levels
 import ./rule { Color, Palette, Rule }
 
@@ -14,16 +14,22 @@ pub fn level_board(title: Str, changes: Str = "") -> Board {
   }
 }
 
+// That board, for a player who starts from the still table with the `given` changes.
+pub fn level_draft(title: Str, changes: Str = "", given: Str = "") -> Draft {
+  Draft { board: level_board(title, changes), starting_rule: Rule.still().with_changes(given) }
+}
+
 // These changes make every cell flip at each step.
 pub const flips = "...>G ..G>G G..>G G.G>G .G.>. .GG>. GG.>. GGG>."
 
-// Generated choices, which can give any board that the workshop allows.
+// Generated choices, which can give any draft that the workshop allows.
 pub data Dice {
   palette: Palette,
   results: [u8; 27],
   cells: [u8; 30],
   sizes: [u8; 3],
   steps: [u8; 3],
+  head_start: [u8; 27]?,
 }
 
 pub fn Dice.board(self) -> Board {
@@ -42,6 +48,20 @@ pub fn Dice.board(self) -> Board {
   }
 
   Board { palette: @palette, rule: tried, seeds }
+}
+
+// Like a real one, a head start has most of its entries as the maker's table does.
+pub fn Dice.draft(self) -> Draft {
+  choices = @head_start else return Draft(@board())
+  made = @board()
+  var starting_rule = made.rule
+  for index, entry in @palette.entries() {
+    if choices[index] % 2 == 1 {
+      starting_rule = starting_rule.changed(entry, @color(choices[index] / 2))
+    }
+  }
+
+  Draft { board: made, starting_rule }
 }
 
 fn Dice.color(self, choice: u8) -> Color { Color.all[choice % @palette.size] }

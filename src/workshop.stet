@@ -1,7 +1,7 @@
 // A copy of a level's board, on which a visitor makes a puzzle. It has no goals and no allowance.
 import ./board { Board, Seed, Spot }
 import ./cursor { Cursor, Motion }
-import ./design { Misfit, Name }
+import ./design { Draft, Misfit, Name }
 import ./level { Level }
 import ./rule { Color, Entry, Rule }
 
@@ -189,13 +189,13 @@ fn nearest_cell(shown: Board, spot: Spot) -> Spot {
 // Asks for a name, unless the puzzle would be won before it's touched.
 pub fn Workshop.begin_keeping(edit self) {
   claim is_untouched(old self, self)
-  claim if design.is_already_won(@board) {
+  claim if design.is_already_won(Draft(@board)) {
     @notice == :already_won and @question == old @question
   } else {
     @question == :name("")
   }
 
-  if design.is_already_won(@board) {
+  if design.is_already_won(Draft(@board)) {
     @notice = :already_won
   } else {
     @notice = none
@@ -248,12 +248,12 @@ pub fn Workshop.erase_char(edit self) {
 // Returns the puzzle, under the name that's been typed. Returns none if that's blank.
 pub fn Workshop.finish_naming(edit self) -> Level? {
   claim is_untouched(old self, self)
-  claim if result is some(kept) { design.is_made_from(kept, @board) }
+  claim if result is some(kept) { design.is_made_from(kept, Draft(@board)) }
 
   name = Name.of(@typed().trim()) else {
     @notice = :bad_name
     return none
   }
 
-  design.to_level(@board, name)
+  design.to_level(Draft(@board), name)
 }
