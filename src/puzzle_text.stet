@@ -1,6 +1,7 @@
 // Kept puzzles as text, one to a line. README.md describes the form, which looks like this:
 //
 //     "Quick Hum 2" | ..G..GGG.. 3 | .GG..G..G. 3 | G..GGGG..G 3 | .G.>. | 2 colors
+//     "Bb" | ..G..GGG.. 3 | .GG..G..G. 3 | G..GGGG..G 3 | .G.>. then G..>G | 2 colors
 //
 // The colors come last, so that a line which was cut short can't pass for another puzzle.
 import ./board { Board, Seed }
@@ -17,11 +18,16 @@ const byte_order_mark = "\u{feff}"
 
 fn palette_text(palette: Palette) -> Text { "{palette.size} colors" }
 
+fn changes_text(from: Rule, to: Rule) -> Text {
+  to.differences(from).map(entry => rule.change_text(entry, to.color(entry))).join(" ")
+}
+
 pub fn line(kept: Level) -> Text {
   examples = kept.examples.map(example => "{rule.row_text(example.start)} {example.steps}")
-  changes = kept.solution.differences(kept.starting_rule)
-    .map(entry => rule.change_text(entry, kept.solution.color(entry)))
-  "\"{kept.title}\" | {examples.join(" | ")} | {changes.join(" ")} | {palette_text(kept.palette)}"
+  given = changes_text(Rule.still(), kept.starting_rule)
+  edits = changes_text(kept.starting_rule, kept.solution)
+  tables = if given.is_empty() { edits } else { "{given} then {edits}" }
+  "\"{kept.title}\" | {examples.join(" | ")} | {tables} | {palette_text(kept.palette)}"
 }
 
 pub fn parse(contents: [u8]) -> List<Level> {
@@ -70,14 +76,15 @@ fn parse_line(bytes: [u8]) -> Level {
 
   seeds = rest[..3].map(field => parse_seed(field, palette))
   if design.misfit(palette, seeds) is some(misfit) { fail Flaw { reason: misfit.reason() } }
-  made = Board { palette, rule: parse_solution(rest[3], palette), seeds }
-  if design.is_already_won(Draft(made)) {
+  (starting_rule, solution) = parse_tables(rest[3], palette)
+  draft = Draft { board: Board { palette, rule: solution, seeds }, starting_rule }
+  if design.is_already_won(draft) {
     fail Flaw { reason: "the puzzle is won before it's touched" }
   }
 
-  kept = design.to_level(Draft(made), name)
-  if made.rule.differences(kept.solution).first() is some(entry) {
-    fail Flaw { reason: "{rule.change_text(entry, made.rule.color(entry))} produces no cell" }
+  kept = design.to_level(draft, name)
+  if solution.differences(kept.solution).first() is some(entry) {
+    fail Flaw { reason: "{rule.change_text(entry, solution.color(entry))} produces no cell" }
   }
 
   kept
@@ -101,9 +108,22 @@ fn parse_seed(field: Str, palette: Palette) -> Seed {
   Seed { start, steps }
 }
 
-fn parse_solution(field: Str, palette: Palette) -> Rule {
-  var solution = Rule.still()
-  for word in field.words() {
+// Returns the starting table and the known solution.
+fn parse_tables(field: Str, palette: Palette) -> (Rule, Rule) {
+  words = field.words().list()
+  at = words.find("then") else return (Rule.still(), parse_changes(words, Rule.still(), palette))
+  if at == 0 {
+    fail Flaw { reason: "expected the starting table's entries before the word then" }
+  }
+
+  starting_rule = parse_changes(words[..at], Rule.still(), palette)
+  (starting_rule, parse_changes(words[at + 1..], starting_rule, palette))
+}
+
+// Returns the original table with these changes.
+fn parse_changes(words: [Str], original: Rule, palette: Palette) -> Rule {
+  var changed = original
+  for word in words {
     (entry, color) = rule.read_change(word) else fail Flaw {
       reason: "each entry of a solution is three cells and their result, as in G..>G",
     }
@@ -112,10 +132,17 @@ fn parse_solution(field: Str, palette: Palette) -> Rule {
       fail Flaw { reason: "{word} has blue, which takes 3 colors" }
     }
 
-    if color == entry.own { fail Flaw { reason: "{word} leaves its cell as it is" } }
-    if solution.color(entry) != entry.own { fail Flaw { reason: "{word} repeats an entry" } }
-    solution = solution.changed(entry, color)
+    if color == original.color(entry) {
+      flaw = if color == entry.own { "leaves its cell as it is" } else { "is already given" }
+      fail Flaw { reason: "{word} {flaw}" }
+    }
+
+    if changed.color(entry) != original.color(entry) {
+      fail Flaw { reason: "{word} repeats an entry" }
+    }
+
+    changed = changed.changed(entry, color)
   }
 
-  solution
+  changed
 }

@@ -2,6 +2,9 @@ import ./samples { Dice, level_draft }
 
 const good = `"Quick Hum 2" | ..G..GGG.. 3 | .GG..G..G. 3 | G..GGGG..G 3 | .G.>. | 2 colors`
 
+const with_head_start =
+  `"Bb" | ..G..GGG.. 3 | .GG..G..G. 3 | G..GGGG..G 3 | .G.>. then G..>G | 2 colors`
+
 fn quick_hum() -> Level { design.to_level(level_draft("Dust", ".G.>."), "Quick Hum 2") }
 
 test "a line is written and read in the documented form" {
@@ -10,6 +13,18 @@ test "a line is written and read in the documented form" {
     parse("\" Chase\"|G.B 1|B.. 2|... 12|  G.B>G   B..>B|3 colors") else panic("it's one line")
   expect staffs.title == "Chase" and staffs.allowance == 2
   expect staffs.examples.map(example => rule.row_text(example.target)) == ["GGB", "BBB", "..."]
+}
+
+test "a head start is written and read in the documented form" {
+  kept = design.to_level(level_draft("Dust", ".G.>. G..>G", given: ".G.>."), "Bb")
+  expect line(kept) == with_head_start and parse(with_head_start) == [kept]
+}
+
+test "a head start may have entries that produce no cell, and the solution may take one back" {
+  [staffs] = parse(`"then"|G.B 1|B.. 2|... 12|BBB>. G.B>B  then G.B>. B..>B|3 colors`)
+    else panic("it's one line")
+  expect staffs.starting_rule == Rule.still().with_changes("BBB>. G.B>B")
+  expect staffs.solution == Rule.still().with_changes("BBB>. B..>B") and staffs.allowance == 2
 }
 
 test "blank lines, CR LF and a byte-order mark make no difference" {
@@ -46,6 +61,18 @@ test "a bad line is refused, with its number and the reason" {
     (".G.>.", ".G.>. .G.>.", "repeats an entry"),
     (".G.>.", ".G.>. G.G>G", "G.G>G produces no cell"),
     (".G.>.", "", "won before it's touched"),
+    (".G.>.", "then .G.>.", "expected the starting table's entries"),
+    (".G.>.", ".G.>. then", "won before it's touched"),
+    (".G.>.", ".G.>. then G.G>G", "won before it's touched"),
+    (".G.>.", ".G.>. then G..>G then .GG>.", "each entry"),
+    (".G.>.", ".G.. then G..>G", "each entry"),
+    (".G.>.", "BBB>. then .G.>.", "BBB>. has blue"),
+    (".G.>.", ".G.>. then .G.>B", ".G.>B has blue"),
+    (".G.>.", "GGG>G then .G.>.", "GGG>G leaves its cell"),
+    (".G.>.", ".G.>. .G.>. then G..>G", "repeats an entry"),
+    (".G.>.", ".G.>. then .G.>G .G.>G", "repeats an entry"),
+    (".G.>.", ".G.>. then .G.>. G..>G", ".G.>. is already given"),
+    (".G.>.", ".G.>. G.G>G then .G.>G G.G>.", "G.G>. produces no cell"),
     (
       good,
       "\"Blink\" | ... 2 | ... 4 | GGG 2 | {samples.flips} | 2 colors",
@@ -61,8 +88,9 @@ test "a bad line is refused, with its number and the reason" {
 }
 
 test "a line that's cut short, run into the next or not text is refused" {
-  for end in 1..good.size { expect parse(good[..end]) fails BadLine { number: 1, .. } }
-  expect parse(good + good) fails BadLine { number: 1, .. }
+  whole = each(good, with_head_start)
+  for end in 1..whole.size { expect parse(whole[..end]) fails BadLine { number: 1, .. } }
+  expect parse(whole + whole) fails BadLine { number: 1, .. }
   expect parse(concat([good, "\n", [u8(0xff)], good])) fails BadLine { number: 2, .. }
 }
 
@@ -83,8 +111,8 @@ test "whatever is kept, under any name, comes back exactly and in order" (visits
   for visit in visits {
     typed = visit.letters[..1 + visit.size % 18].map(choice => "{Char(32 + choice % 95)}").join("")
     name = Name.of(typed.trim()) else continue
-    if design.is_already_won(Draft(visit.dice.board())) { continue }
-    kept = design.to_level(Draft(visit.dice.board()), name)
+    if design.is_already_won(visit.dice.draft()) { continue }
+    kept = design.to_level(visit.dice.draft(), name)
     contents = with_puzzle(contents, kept)
     made.push(kept)
     expect parse(contents) == made
@@ -100,8 +128,9 @@ test "a name that looks like the rest of a line comes back" {
 }
 
 test "damage to a line never panics" (at: u8, removed: u8, added: List<u8>) {
-  from = at % good.size
-  damaged = concat([good[..from], added, good[min(from + removed % 4, good.size)..]])
+  whole = each(good, with_head_start)
+  from = at % whole.size
+  damaged = concat([whole[..from], added, whole[min(from + removed % 4, whole.size)..]])
   found = parse(damaged) catch bad {
     expect 1 <= bad.number <= damaged.split('\n').count()
     return
