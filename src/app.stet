@@ -43,7 +43,7 @@ pub fn App.open_playground(edit self, seed: Int) {
 }
 
 pub fn App.open_workshop(edit self) {
-  claim @screen is :workshop(shop) and shop.board == @puzzle().attempt.board()
+  claim @screen is :workshop(shop) and shop.draft.board == @puzzle().attempt.board()
 
   @screen = :workshop(Workshop.new(@puzzle().attempt.board(), @puzzle().cursor))
   @just_kept = none

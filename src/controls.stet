@@ -203,7 +203,7 @@ fn workshop_key(edit game: App, key: Key) -> Bool {
 fn workshop_command(key: Key) -> workshop.Command? {
   match key {
     :char(' ') | :enter => :change
-    :backspace | :delete => :leave_alone
+    :backspace | :delete => :put_back
     :char('u') => :undo
     :char('+' | '=') => :add_step
     :char('-') => :remove_step
@@ -259,12 +259,12 @@ fn save_and_keep(edit game: App, made: Level) {
 fn workshop_click(edit game: App, column: Int, row: Int) {
   :workshop(shop) = edit game.screen else panic("the workshop isn't open")
   if shop.question is not none { return }
-  if layout.entry_at(shop.board.palette, column, row) is some(entry) {
+  if layout.entry_at(shop.draft.board.palette, column, row) is some(entry) {
     shop.apply(:go(:select_entry(entry)))
     if layout.is_result_column(column) { shop.apply(:change) }
-  } else if layout.spot_at(shop.board.seeds, column, row) is some(spot) {
+  } else if layout.spot_at(shop.draft.board.seeds, column, row) is some(spot) {
     // There's no goal below a history here.
-    if row != layout.cell_position(shop.board.seeds, spot).1 { return }
+    if row != layout.cell_position(shop.draft.board.seeds, spot).1 { return }
     shop.apply(:go(:select_cell(spot)))
     if spot.step == 0 { shop.apply(:change) }
   }

@@ -5,7 +5,6 @@ import ./board_view
 import ./design
 import ./layout
 import ./paint
-import ./rule { Rule }
 import ./workshop { Notice, Workshop }
 
 const invitation = "Change the table and the starting cells. For the ► example, + and - change its"
@@ -13,10 +12,16 @@ const invitation = "Change the table and the starting cells. For the ► example
 
 pub fn draw(edit frame: Frame, shown: Workshop, has_colors: Bool) {
   draw_header(edit frame, shown)
-  board_view.draw(edit frame, shown.board, shown.cursor, original: Rule.still(), has_colors)
+  board_view.draw(
+    edit frame,
+    shown.draft.board,
+    shown.cursor,
+    shown.draft.starting_rule,
+    has_colors,
+  )
 
   marked = Spot { example: shown.cursor.spot.example, step: 0, column: 0 }
-  (left, _) = layout.cell_position(shown.board.seeds, marked)
+  (left, _) = layout.cell_position(shown.draft.board.seeds, marked)
   frame.put(left - 1, layout.heading_row, "►start", paint.strong)
 
   match shown.question {
@@ -32,8 +37,8 @@ pub fn draw(edit frame: Frame, shown: Workshop, has_colors: Bool) {
 fn draw_header(edit frame: Frame, shown: Workshop) {
   frame.put(1, 0, "Workshop", paint.strong)
 
-  seeds = shown.board.seeds
-  cells = "{design.cell_count(seeds)} of {design.max_cells(shown.board.palette)}"
+  seeds = shown.draft.board.seeds
+  cells = "{design.cell_count(seeds)} of {design.max_cells(shown.draft.board.palette)}"
   sizes = "Steps: {seeds[shown.cursor.spot.example].steps}   Cells used: {cells}"
   frame.put(layout.columns - sizes.size, 0, sizes, paint.strong)
   paint.paragraph(edit frame, layout.task_row, [Run { text: invitation, style: paint.plain }])
@@ -44,6 +49,8 @@ fn notice_text(notice: Notice) -> Text {
     :misfit(misfit) => "Not changed: {misfit.reason()}."
     :no_entry => "No entry made a starting cell. Space changes its color."
     :nothing_to_undo => "There's nothing to undo."
+    :begins_here => "The player will begin with this table. Now change it to make the goals."
+    :already_begins_here => "This is already the starting table."
     :already_won => "Not kept: every row ends as it starts, so the puzzle would already be won."
     :not_saved(reason) => "Not saved: {reason}."
     :bad_name => "Use 1 to {design.max_name_size} printable ASCII characters."
@@ -52,9 +59,10 @@ fn notice_text(notice: Notice) -> Text {
 
 fn draw_status(edit frame: Frame, shown: Workshop) {
   if shown.notice is some(notice) {
-    paint.status(edit frame, notice_text(notice), paint.bad)
+    style = if notice == :begins_here { paint.good } else { paint.bad }
+    paint.status(edit frame, notice_text(notice), style)
   } else {
-    text = board_view.describe_selection(shown.board, shown.cursor)
+    text = board_view.describe_selection(shown.draft.board, shown.cursor)
       else "This is a starting cell. Space gives it its next color."
     paint.status(edit frame, text, paint.plain)
   }

@@ -1,7 +1,7 @@
 // These tests use the workshop by its keys and clicks, and read the screen back.
 import ./levels
 import ./player { Player, backspace, boxed_line, down, left, right, up }
-import ./rule { Entry }
+import ./rule { Entry, Rule }
 import ./samples
 import ./screen_reader
 
