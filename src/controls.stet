@@ -204,6 +204,7 @@ fn workshop_command(key: Key) -> workshop.Command? {
   match key {
     :char(' ') | :enter => :change
     :backspace | :delete => :put_back
+    :char('b') => :begin_here
     :char('u') => :undo
     :char('+' | '=') => :add_step
     :char('-') => :remove_step

@@ -35,7 +35,8 @@ const in_puzzle: Keys = on_board + [
 
 const in_workshop: Keys = on_board + [
   ("", "On a starting cell, those and a click change the cell"),
-  ("Backspace or Delete", "Make the boxed entry leave its cell's color alone"),
+  ("Backspace or Delete", "Give the boxed entry the starting table's color"),
+  ("b", "Begin here: make this the player's starting table"),
   ("+ or =", "Give the ► example one more step"),
   ("-", "Give it one step less"),
   ("]", "Add an empty cell at its right end"),

@@ -185,7 +185,7 @@ test "Triangles won by Rule 122 is called that in the lesson and in the playgrou
 
 // Arrows, and every other key that does something.
 const useful_keys: List<Text> =
-  [up, down, right, left, backspace] + "\t \rhurnpwsxq?m+-[]yk".char_list().map(key => "{key}")
+  [up, down, right, left, backspace] + "\t \rhurnpwsxq?m+-[]ykb".char_list().map(key => "{key}")
 
 type Action = key(u8) | click(u8, u8)
 type Actions = List<Action> where it.size <= 40
@@ -293,7 +293,7 @@ table Stroke       | keys: Str {
   previous         | "p"
   visit_menu       | "q\r"
   visit_playground | "w xq"
-  visit_workshop   | "m+ uuu-qy"
+  visit_workshop   | "m+ b uuu-qy"
 }
 
 type Move = stroke(Stroke) | click_entry(u8) | click_result(u8)
@@ -404,7 +404,22 @@ test "only a press of the left button is a click" {
 test "the words and signs on every screen can be read on every color terminal" {
   var player = Player.new()
   _ = player.press(
-    each("", "\t", "h", "u", "\t ", "\t q", "w", "ppph h", "?", "m]", "m q", "m k\r", "m kx\r")
+    each(
+      "",
+      "\t",
+      "h",
+      "u",
+      "\t ",
+      "\t q",
+      "w",
+      "ppph h",
+      "?",
+      "m]",
+      "m b",
+      "m q",
+      "m k\r",
+      "m kx\r",
+    )
   )
   screen_reader.on_terminal(player.render(), each(:true_color, :ansi256, :ansi16)).expect_legible()
 }

@@ -5,6 +5,7 @@ import ./board_view
 import ./design
 import ./layout
 import ./paint
+import ./rule { Rule }
 import ./workshop { Notice, Workshop }
 
 const invitation = "Change the table and the starting cells. For the ► example, + and - change its"
@@ -30,7 +31,7 @@ pub fn draw(edit frame: Frame, shown: Workshop, has_colors: Bool) {
       paint.status(edit frame, "Leave the workshop, and lose your changes?", paint.bad)
       paint.key_help(edit frame, [("y", "leave"), ("n or Esc", "stay")])
     }
-    some(:name(typed)) => draw_naming(edit frame, typed, shown.notice)
+    some(:name(typed)) => draw_naming(edit frame, shown, typed)
   }
 }
 
@@ -44,13 +45,15 @@ fn draw_header(edit frame: Frame, shown: Workshop) {
   paint.paragraph(edit frame, layout.task_row, [Run { text: invitation, style: paint.plain }])
 }
 
-fn notice_text(notice: Notice) -> Text {
+fn notice_text(notice: Notice, shown: Workshop) -> Text {
   match notice {
     :misfit(misfit) => "Not changed: {misfit.reason()}."
     :no_entry => "No entry made a starting cell. Space changes its color."
     :nothing_to_undo => "There's nothing to undo."
     :begins_here => "The player will begin with this table. Now change it to make the goals."
     :already_begins_here => "This is already the starting table."
+    :already_won if shown.draft.starting_rule != Rule.still() =>
+      "Not kept: the starting table gives these last rows, so it would already win."
     :already_won => "Not kept: every row ends as it starts, so the puzzle would already be won."
     :not_saved(reason) => "Not saved: {reason}."
     :bad_name => "Use 1 to {design.max_name_size} printable ASCII characters."
@@ -60,7 +63,7 @@ fn notice_text(notice: Notice) -> Text {
 fn draw_status(edit frame: Frame, shown: Workshop) {
   if shown.notice is some(notice) {
     style = if notice == :begins_here { paint.good } else { paint.bad }
-    paint.status(edit frame, notice_text(notice), style)
+    paint.status(edit frame, notice_text(notice, shown), style)
   } else {
     text = board_view.describe_selection(shown.draft.board, shown.cursor)
       else "This is a starting cell. Space gives it its next color."
@@ -72,18 +75,19 @@ fn draw_status(edit frame: Frame, shown: Workshop) {
     ("Space", "change"),
     ("Tab", if shown.cursor.side == :rule_table { "cells" } else { "table" }),
     ("u", "undo"),
+    ("b", "begin"),
     ("k", "keep"),
     ("q", "back"),
     ("?", "all keys"),
   ])
 }
 
-fn draw_naming(edit frame: Frame, typed: Str, notice: Notice?) {
+fn draw_naming(edit frame: Frame, shown: Workshop, typed: Str) {
   room = "{typed}_".pad_end(design.max_name_size + 3)
   frame.put_row(1, layout.status_row, [
     Run { text: "Type a name: ", style: paint.good },
     Run { text: room, style: paint.strong },
-    Run { text: notice.map(told => notice_text(told)) else "", style: paint.bad },
+    Run { text: shown.notice.map(told => notice_text(told, shown)) else "", style: paint.bad },
   ])
 
   paint.key_help(edit frame, [

@@ -94,7 +94,7 @@ test "leaving asks first if there are changes, and only y loses them" {
 }
 
 const workshop_keys: List<Text> =
-  [up, down, right, left, backspace] + "\t \ru+-[[]]".char_list().map(key => "{key}")
+  [up, down, right, left, backspace] + "\t \rub+-[[]]".char_list().map(key => "{key}")
 
 type Action = key(u8) | click(u8, u8)
 type Actions = List<Action> where it.size <= 30
