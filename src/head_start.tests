@@ -1,7 +1,8 @@
 // These tests give a head start by the workshop's keys, and read the screen back.
 import ./levels
 import ./player { Player, backspace, up }
-import ./rule { Rule }
+import ./rule { Color, Entry, Row, Rule }
+import ./screen_reader { neighborhood }
 
 // The entries on the screen that change their cell, as in "G..>G .G.>.".
 fn Player.shown_table(edit self) -> Text {
@@ -170,4 +171,100 @@ test "the workshop and its help mention b, and both still fit" {
   help = player.press("?")
   expect help.contains(" b                     Begin here: make this the player's starting table")
   expect help.contains("End the game at once") and help.contains("Any key closes this list")
+}
+
+// A plain version of the workshop's two tables.
+type Table = Map<Entry, Color>
+data Tables { present: Table, starting: Table }
+
+fn Player.read_table(edit self) -> Table {
+  Map.of(@screen().rule_table(), line => (line.entry, line.result))
+}
+
+fn Tables.is_starred(self, entry: Entry) -> Bool { @present.get(entry) != @starting.get(entry) }
+
+// Returns the last row, and the entries that produced some cell on the way.
+fn by_hand(tried: Table, start: Row, steps: Int) -> (Row, List<Entry>) {
+  var row = start, used = List<Entry>()
+  for _ in 0..steps {
+    entries = List.filled_by(row.size, column => neighborhood(row, column))
+    row = entries.map(entry => tried.get(entry) else panic("there's no such entry"))
+    used += entries
+  }
+
+  (row, used)
+}
+
+// Keeps the puzzle, and compares it with the one that these tables should make.
+fn Player.expect_kept(edit self, tables: Tables) {
+  var goals = List<Row>(), edits = Set<Entry>(), is_won = true
+  for history in @screen().histories() {
+    (start, steps) = (history.rows[0].map(cell => cell.color), history.rows.size - 1)
+    (goal, used) = by_hand(tables.present, start, steps)
+    if by_hand(tables.starting, start, steps).0 != goal { is_won = false }
+    edits.extend(used.filter(entry => tables.is_starred(entry)))
+    goals.push(goal)
+  }
+
+  if is_won {
+    expect @press("k").contains("Not kept")
+    return
+  }
+
+  @keep_and_open(edits.size)
+  expect @read_table() == tables.starting
+  expect @screen().histories().map(history => history.goal) == goals
+  while @press("h").contains("Hint") { _ = @press(" ") }
+  expect @look().contains("Solved!")
+  expect @press("r").contains("Edits used: 0 of") and @read_table() == tables.starting
+}
+
+type Move = change(u8) | put_back(u8) | begin_here | undo
+type Moves = List<Move> where it.size <= 20
+
+test "the tables, the stars and the kept puzzle follow a plain version of the keys" (
+  level_choice: u8,
+  moves: Moves,
+) {
+  var player = Player.in_level(1 + level_choice % levels.all.size)
+  _ = player.press("h m")
+  lines = player.screen().rule_table()
+  still = Map.of(lines, line => (line.entry, line.entry.own))
+  var tables = Tables { present: player.read_table(), starting: still }, earlier = List<Tables>()
+  for move in moves {
+    before = copy tables
+    match move {
+      :change(choice) => {
+        line = lines[choice % lines.size]
+        _ = player.click(line.column, line.row)
+        tables.present[line.entry] = match tables.present.get(line.entry) {
+          some(:empty) => :gold
+          some(:gold) if lines.size == 27 => :blue
+          else => :empty
+        }
+      }
+      :put_back(choice) => {
+        line = lines[choice % lines.size]
+        _ = player.click(line.column - 1, line.row)
+        _ = player.press(backspace)
+        tables.present[line.entry] = tables.starting.get(line.entry) else panic("it's missing")
+      }
+      :begin_here => {
+        _ = player.press("b")
+        tables.starting = tables.present
+      }
+      :undo => {
+        _ = player.press("u")
+        if earlier.pop() is some(past) { tables = past }
+      }
+    }
+
+    if move != :undo and tables != before { earlier.push(before) }
+    for line in player.screen().rule_table() {
+      expect tables.present.get(line.entry) == line.result
+      expect line.is_starred == tables.is_starred(line.entry)
+    }
+  }
+
+  player.expect_kept(tables)
 }

@@ -67,6 +67,26 @@ test "two games share a file, and the next has all their puzzles, unplayed" with
   })
 }
 
+test "a head start comes back in the next game, after a puzzle that has none" with scenarios {
+  scenarios.run(main.main, autostart: false, () => {
+    write_file("puzzles", sweep_line)
+
+    // The hint left .G. selected, and G.. is two entries above it.
+    press(start_game(), "{make_sweep}b\x1b[A\x1b[A kBb\r", "Saved “Bb”")
+    scenarios.power_loss()
+    expect read_file("puzzles")
+      == "{sweep_line}\n{sweep_line.replace("One", "Bb").replace(".G.>.", ".G.>. then G..>G")}\n"
+
+    next = start_game()
+    expect_unplayed(next, "{end_key}\r", "Level 14: Bb", 1, ".....GGGGG .GGGGG..G. ...GGGGGGG")
+    lines = Screen.new(frame_of(next), has_colors: false).rule_table()
+    given = lines.filter(line => line.result != line.entry.own)
+    expect given.map(line => rule.change_text(line.entry, line.result)) == [".G.>."]
+    expect not lines.any(line => line.is_starred)
+    press(next, "h ", "Solved!")
+  })
+}
+
 test "a bad line stops the game from starting, and the file is left alone" with scenarios {
   (line, reason) = each(
     ("nonsense", "expected a name, three examples, a solution and the colors, with | between them"),

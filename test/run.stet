@@ -84,9 +84,34 @@ fn save_after_a_thousand_puzzles(program: system.Setting) {
   game.quit()
 }
 
+// The head start changes all 27 entries, so that each gives the color after its own.
+fn save_after_a_thousand_head_starts(program: system.Setting) {
+  var given = List<Text>()
+  for (own, next) in [(".", "G"), ("G", "B"), ("B", ".")] {
+    for left in ".GB".chars {
+      for right in ".GB".chars { given.push("{left}{own}{right}>{next}") }
+    }
+  }
+
+  examples = "G..B...G.. 12 | BG..G.BB 12 | GBG 12"
+  line = "\"123456789012345678\" | {examples} | {given.join(" ")} then G..>. | 3 colors"
+  io.save("given", "{line}\n".repeat(1000))
+  var game = Game.new("{program} --puzzles given")
+  game.press("\x1b[F\rh h ", "Solved!")
+  game.press("mb kNewest\r", "1013  Newest")
+  game.quit()
+
+  var next = Game.new("{program} --puzzles given")
+  next.press("\x1b[F\r", "Level 1013: Newest")
+  next.press("h ", "Solved!")
+  next.press("q", "1 of 1013 solved")
+  next.quit()
+}
+
 fn main() {
   program = settings.text("PROGRAM") else panic("PROGRAM isn't set")
   win_a_level(program)
   save_while_the_folder_comes_and_goes(program)
   save_after_a_thousand_puzzles(program)
+  save_after_a_thousand_head_starts(program)
 }
