@@ -3,6 +3,7 @@ import ./level { Level }
 import ./levels
 import ./playground { Playground }
 import ./puzzle { Command, Puzzle }
+import ./rule { Rule }
 import ./workshop { Workshop }
 
 pub type Screen = menu | puzzle | playground(Playground) | workshop(Workshop)
@@ -44,6 +45,7 @@ pub fn App.open_playground(edit self, seed: Int) {
 
 pub fn App.open_workshop(edit self) {
   claim @screen is :workshop(shop) and shop.draft.board == @puzzle().attempt.board()
+  claim @screen is :workshop(shop) and shop.draft.starting_rule == Rule.still()
 
   @screen = :workshop(Workshop.new(@puzzle().attempt.board(), @puzzle().cursor))
   @just_kept = none

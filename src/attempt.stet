@@ -20,6 +20,9 @@ pub type Attempt {
 pub fn Attempt.new(take played: Level) -> Attempt {
   claim result.level == played and result.rule == played.starting_rule and result.earlier == []
 
+  // The entries that the player is given cost nothing.
+  claim result.edits_used() == 0
+
   Attempt { rule: played.starting_rule, level: played }
 }
 
@@ -124,7 +127,7 @@ pub fn Attempt.set(edit self, entry: Entry, color: Color) -> Bool {
 
 // Goes back to the starting table, in one step that can be undone.
 pub fn Attempt.reset(edit self) {
-  claim has_moved(old self, self, @level.starting_rule)
+  claim has_moved(old self, self, @level.starting_rule) and @edits_used() == 0
 
   @move_to(@level.starting_rule)
 }

@@ -183,8 +183,12 @@ pub fn to_level(draft: Draft, name: Name) -> Level {
 
   claim result.title == name and is_made_from(result, draft)
 
+  // The player never has to redo what they were given: the allowance is at most the maker's stars.
+  claim result.allowance <= draft.board.rule.distance(draft.starting_rule)
+
   Draft { board: made, starting_rule } = draft
   solution = known_solution(draft)
+  proof rule.part_is_no_further(solution, made.rule, starting_rule)
   Level {
     title: name,
     task: "Find a table that turns each starting row into its goal, as the maker's did.",
