@@ -1,5 +1,32 @@
 # Reviews
 
+## 2027-01-09, at 58c7d97 (the twelve levels, the playground and the terminal)
+One small bug, in what the menu shows. I found no lost data, wrong win or panic.
+
+### Bug: two messages run into each other in the menu
+- **Input:** in a new game, press Enter, Tab, Space, m and k, type `Mine`, and press Enter. Win all 13 levels, as by h and Space, with n between them. Don't open the workshop again. Go back to the menu, with Mine highlighted. Winning the twelve first, and then making and winning a puzzle, does the same.
+- **Right answer:** a status line that can be read, such as `You've solved all 13 levels. Well done!`, which it shows while any other level is highlighted.
+- **What it did:** `You've solved all 13 levels.Kept “Mine” until the game ends.` One message is drawn over the end of the other, so "Well done!" is lost and no space is left. With `--puzzles`, it's `You've solved all 13 levels.Saved “Mine” for the next visitor.`
+
+### What I tried
+The review below covered the workshop and saving, so I looked elsewhere. It was all on the built game in a pseudo-terminal, but for the search of the sums, which was in a separate model.
+- **The twelve levels:** I won each by its hints, and read its task and lesson. After random edits I clicked every cell of every history, 1,885 in all, in windows from 80 by 24 to 600 by 70. The boxed entries, histories and ✗ marks matched the model.
+- **The playground:** 1,200 random commands, over all twelve levels. The picture, the table and the rule's number matched the model, and each level was as I'd left it.
+- **The arithmetic lesson:** all 21 tables that get it, on sums up to 12 - 12, with gaps of 0 to 5 cells, and with and without empty cells at the ends.
+- **Keys and the mouse:** Alt with every printable character on six screens, control keys, the keypad's Enter, a paste in a level, bytes that aren't UTF-8, drags, right clicks and the old form of mouse report.
+- **The terminal:** Ctrl-Z with `fg`, with `bg` and with no shell, nine signals, closing the terminal, resizing from 0 by 0 to 1000 by 500 in the middle of a name, pipes in and out, and seven settings of `TERM` and `NO_COLOR`.
+- **The file:** a read-only file or folder, an unreadable file, a write that's cut short by a size limit, a named pipe, odd and very long paths, bad options, and a link or a folder that's moved during a game. Also UTF-16, CR alone, two files joined, trailing zero bytes and a 20 MB line. Each failed save said so, and no file lost a line. A save kept the file's permissions.
+
+Not tried: two different users sharing a file, a disk that's really full, and the look of the colors to a person.
+
+### For the owner to decide
+I saw each of these happen. The five in the review below are still open.
+1. **"Your table does arithmetic" is said of tables that get other sums wrong.** README.md says that this lesson is only tried on some sums. Those all have a gap before the blue and end at the row's edge, and a visitor can make others in the workshop. Should the lesson say less?
+   - Win Take away by its hints, press m, and make the second row `GGBBB`, which is 3 - 2. It ends in `.....`, with no blue left.
+   - Win it by its hints, and spend the spare edit on `B..>B`. The lesson stays. Press m, take a cell off the third row, and add one to the first. `G...BBB.`, which is 3 - 1, ends in `.....BBB`.
+2. **A file that can't be written isn't noticed until a visitor has made and named a puzzle.** With a read-only file or folder, the game starts as usual, and each save ends in "Not saved: access is denied." The puzzle can't then be kept even for this game. README.md mentions the folder, but not the file. Should the game warn whoever starts it?
+3. **One q too many ends the game.** q leaves a level, and a second q quits from the menu without asking. Every level's table goes, and without `--puzzles` so does every kept puzzle. The workshop asks before it loses work. Should the menu?
+
 ## 2027-01-09, at 6f05a6f (head starts)
 No bug found.
 
