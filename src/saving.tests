@@ -31,6 +31,9 @@ const end_key = "\x1b[F"
 const to_dust = "\x1b[H\r"
 const make_sweep = to_dust + "h m"
 
+// This makes the same puzzle, and leaves Dust untouched.
+const make_sweep_in_workshop = to_dust + "m\t "
+
 const make_flips =
   to_dust + "m" + " \x1b[B".repeat(8) + "\t" + ("\x1b[C".repeat(10) + "-").repeat(2)
 
@@ -98,6 +101,16 @@ test "a bad line stops the game from starting, and the file is left alone" with 
     ended = scenarios.run_command("--puzzles puzzles", has_terminal: true)
     expect ended.exit_code == 1 and read_file("puzzles") == contents
     expect (ended.stdout + ended.stderr).contains("line 3 of the puzzles: {reason}")
+  })
+}
+
+test "q quits at once if the only work is a puzzle that's saved" with scenarios {
+  scenarios.run(main.main, autostart: false, () => {
+    game = start_game()
+    press(game, "{make_sweep_in_workshop}kMine\r", "Saved “Mine”")
+    game.type_text("q")
+    expect game.wait_for_exit(1s) == 0
+    press(start_game(), end_key, "13  Mine")
   })
 }
 
