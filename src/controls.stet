@@ -13,6 +13,12 @@ import ./workshop
 
 const double_click_time = 500ms
 
+// The next game would be the same as this one: no edit, no tick, and no puzzle that's only here.
+spec fn has_nothing_to_lose(game: App) -> Bool {
+  (game.file is not none or game.puzzles.size <= 12)
+    and every listed in game.puzzles { listed.attempt.edits_used() == 0 and not listed.was_won }
+}
+
 // Returns false if the event means nothing here. `corner` is where the stage is on the terminal.
 pub fn handle(edit game: App, event: Event, corner: (Int, Int)) -> Bool {
   // No level is ever removed, and only the workshop adds one.
@@ -26,6 +32,11 @@ pub fn handle(edit game: App, event: Event, corner: (Int, Int)) -> Bool {
   // If there's a file, the menu only gets a puzzle that's in it.
   claim before App.keep(_, kept) {
     old game.file is none or puzzle_file.add(kept: kept) returned _
+  }
+
+  // On every screen, it takes a y to end a game that has something to lose.
+  claim before ui.quit() {
+    has_nothing_to_lose(old game) or event is :key(:char('y' | 'Y'), :plain)
   }
 
   match event {
