@@ -15,6 +15,7 @@ None.
 9. Once the game says that my puzzle is saved, it comes back exactly as I made it, whatever is kept afterward and however the game ends.
 10. The table that I pressed b on is the table that the player starts from, entry for entry.
 11. The entries that I was given cost me no edits, and a reset goes back to them.
+12. In a window that's large enough, q never loses my edits, my ticks or my puzzle without asking.
 
 ## Other rules that a player would notice
 - The allowance is a hard limit: a change that would pass it is refused. Winning looks only at the endings.
@@ -32,7 +33,8 @@ None.
 - A level's own lesson is shown if the player's histories are the known solution's. Any other win counts just the same, and gets a second lesson that's true of it.
 - A hint leads toward the known solution, so it may ask for an edit to be changed that was on the way to another one.
 - The playground works on a copy of the table, which is dropped on leaving. Its picture has no selectable cells.
-- In a window that's too small, only q and Ctrl-C work, and both quit.
+- q in the menu asks first if any level has an edit or a tick, or a puzzle was kept with no file. Undos alone don't count. Only y then quits, n or Esc stays, and other keys, clicks and the wheel do nothing. Ctrl-C never asks.
+- In a window that's too small, only q and Ctrl-C work, and both quit without asking.
 - A random rule in the playground leaves empty space empty.
 - Without colors, gold is solid, blue is shaded, and the cursor is `<`. A three-color playground then shows half as many rows.
 - Help lists the keys of the screen that it was opened from. The next key or click only closes it.

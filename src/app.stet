@@ -15,6 +15,8 @@ pub type App {
   pub screen: Screen = :menu,
   // The list of keys covers that screen.
   pub shows_help: Bool = false,
+  // The menu is asking whether to quit, and keys only answer that.
+  pub asks_to_quit: Bool = false,
   // Kept puzzles are saved here.
   pub readonly file: Path? = none,
   // The puzzle that the last visit to the workshop added.
@@ -29,6 +31,12 @@ pub fn App.new(kept: [Level] = [], take file: Path? = none) -> App {
 }
 
 pub fn App.puzzle(self) -> read Puzzle { @puzzles[@current] }
+
+// Whether ending the game would lose an edit, a tick or a kept puzzle.
+pub fn App.has_work(self) -> Bool {
+  (@file is none and @puzzles.size > levels.all.size)
+    or @puzzles.any(listed => listed.was_won or listed.attempt.edits_used() > 0)
+}
 
 pub fn App.play(edit self, command: Command) { @puzzles[@current].apply(command) }
 

@@ -34,9 +34,10 @@ pub fn handle(edit game: App, event: Event, corner: (Int, Int)) -> Bool {
     old game.file is none or puzzle_file.add(kept: kept) returned _
   }
 
-  // On every screen, it takes a y to end a game that has something to lose.
+  // On every screen, it takes a question and a y to end a game that has something to lose.
   claim before ui.quit() {
-    has_nothing_to_lose(old game) or event is :key(:char('y' | 'Y'), :plain)
+    has_nothing_to_lose(old game)
+      or (old game.asks_to_quit and event is :key(:char('y' | 'Y'), :plain))
   }
 
   match event {
@@ -53,7 +54,7 @@ pub fn handle(edit game: App, event: Event, corner: (Int, Int)) -> Bool {
       true
     }
     :mouse(mouse) if mouse.act is :scroll_up | :scroll_down => {
-      is_in_menu = game.screen is :menu and not game.shows_help
+      is_in_menu = game.screen is :menu and not game.shows_help and not game.asks_to_quit
       if is_in_menu {
         game.scroll(if mouse.act == :scroll_up { -1 } else { 1 })
       }
@@ -69,6 +70,7 @@ fn handle_key(edit game: App, pressed: Key) -> Bool {
 
   // Caps Lock mustn't make the game seem dead.
   key: Key = if pressed is :char(letter) { :char(letter.lower_ascii()) } else { pressed }
+  if game.asks_to_quit { return quitting_key(edit game, key) }
   if game.screen is :workshop(shop) and shop.question is some(:lose_changes) {
     return leaving_key(edit game, key)
   }
@@ -87,7 +89,7 @@ fn handle_key(edit game: App, pressed: Key) -> Bool {
 }
 
 fn handle_click(edit game: App, column: Int, row: Int) {
-  if ui.elapsed() < game.ignores_clicks_until { return }
+  if game.asks_to_quit or ui.elapsed() < game.ignores_clicks_until { return }
   match game.screen {
     _ if game.shows_help => {
       game.shows_help = false
@@ -109,7 +111,18 @@ fn menu_key(edit game: App, key: Key) -> Bool {
     :end => game.scroll(game.puzzles.size)
     :home => game.scroll(-game.puzzles.size)
     :enter | :char(' ') => game.screen = :puzzle
+    :char('q') if game.has_work() => game.asks_to_quit = true
     :char('q') => ui.quit()
+    else => return false
+  }
+
+  true
+}
+
+fn quitting_key(edit game: App, key: Key) -> Bool {
+  match key {
+    :char('y') => ui.quit()
+    :char('n') | :escape => game.asks_to_quit = false
     else => return false
   }
 

@@ -12,7 +12,7 @@ const in_menu: Keys = [
   ("Home or End", "Go to the first or the last level"),
   ("Enter or Space", "Play it"),
   ("Click", "Play that level"),
-  ("q", "Quit"),
+  ("q", "Quit, after asking if anything would be lost"),
 ]
 
 const on_board: Keys = [

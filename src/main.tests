@@ -16,7 +16,7 @@ test "q quits, and the terminal is put back" {
   // If the q were lost, the program would rightly keep running.
   run_as_written()
   Stdin.after(1s, "\r\t ")
-  Stdin.after(2s, "qq")
+  Stdin.after(2s, "qqy")
   expect main() == 0 and Terminal.mode is :normal
   expect Stdout.out.contains("Solved!")
 }
@@ -29,6 +29,13 @@ test "the terminal is asked to report clicks, and a click opens a level" {
 test "Ctrl-C isn't a success" {
   run_as_written()
   Stdin.after(1s, "\x03")
+  expect main() == 130
+}
+
+test "Ctrl-C doesn't ask, and doesn't wait for an answer" {
+  run_as_written()
+  Stdin.after(1s, each("\r\t q", "\r\t qq"))
+  Stdin.after(2s, "\x03")
   expect main() == 130
 }
 

@@ -27,7 +27,15 @@ pub fn draw(edit frame: Frame, game: App) {
   paint.picture(edit frame, picture_column, layout.menu_row, picture)
 
   draw_list(edit frame, game)
+  if game.asks_to_quit {
+    paint.status(edit frame, "Quit, and lose everything that isn't saved?", paint.bad)
+    paint.key_help(edit frame, [("y", "quit"), ("n or Esc", "stay")])
+  } else {
+    draw_status(edit frame, game)
+  }
+}
 
+fn draw_status(edit frame: Frame, game: App) {
   solved = game.puzzles.count(listed => listed.was_won)
   if solved == game.puzzles.size {
     paint.status(edit frame, "You've solved all {solved} levels. Well done!", paint.good)

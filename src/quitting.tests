@@ -39,6 +39,21 @@ test "q asks if a level has a tick, and only y quits" {
   expect player.session.has_quit()
 }
 
+test "q asks about an edit in any level, wherever the menu is" {
+  var player = Player.in_level(each(1..=12))
+  _ = player.press(" q{down}q")
+  expect player.is_asked()
+}
+
+test "in a window that's too small, q quits without asking" {
+  var player = with_an_edit()
+  _ = player.press(each("", "q", "qq"))
+  player.session.resize((79, 24))
+  _ = player.look()
+  _ = player.press("q")
+  expect player.session.has_quit()
+}
+
 test "q asks if a puzzle was kept with no file, even after another visit to the workshop" {
   var player = Player.in_level(1)
   _ = player.press("m")

@@ -411,6 +411,7 @@ test "the words and signs on every screen can be read on every color terminal" {
       "u",
       "\t ",
       "\t q",
+      "\t qq",
       "w",
       "ppph h",
       "?",

@@ -40,10 +40,10 @@ fn Game.press(edit self, keys: Str, wanted: Str) {
   wait_for(terminal, edit @screen, wanted)
 }
 
-// Quits from the menu.
-fn Game.quit(self) {
+// Quits from the menu, by keys that include the answer if it will ask.
+fn Game.quit(self, keys: Str) {
   terminal = Exec.stream(@child, :input) else panic("it has no terminal")
-  terminal.add("q".bytes)
+  terminal.add(keys.bytes)
 
   // Read to the end, since it can't end while the terminal's buffer is full.
   while tasks.limit_waits(10s, () => terminal.next()) is not none {}
@@ -55,7 +55,7 @@ fn win_a_level(program: system.Setting) {
   game.press("\r", "Level 1: Dust")
   game.press("\t ", "Solved!")
   game.press("q", "1 of 12 solved")
-  game.quit()
+  game.quit("qy")
 }
 
 // The program's limits have to allow the file in a folder that's newer than the program.
@@ -66,11 +66,11 @@ fn save_while_the_folder_comes_and_goes(program: system.Setting) {
   game.press("\rh mkOne\r", "Not saved")
   io.make_folders("day")
   game.press("kOne\r", "1 of 13 solved")
-  game.quit()
+  game.quit("qy")
 
   var next = Game.new("{program} --puzzles day/puzzles")
   next.press("", "0 of 13 solved")
-  next.quit()
+  next.quit("q")
 }
 
 // Each of these has as many cells, steps and letters as it can.
@@ -81,7 +81,7 @@ fn save_after_a_thousand_puzzles(program: system.Setting) {
   var game = Game.new("{program} --puzzles many")
   game.press("\x1b[F\r", "Level 1012: 123456789012345678")
   game.press("h h h mkNewest\r", "1013  Newest")
-  game.quit()
+  game.quit("qy")
 }
 
 // The head start changes all 27 entries, so that each gives the color after its own.
@@ -99,13 +99,13 @@ fn save_after_a_thousand_head_starts(program: system.Setting) {
   var game = Game.new("{program} --puzzles given")
   game.press("\x1b[F\rh h ", "Solved!")
   game.press("mb kNewest\r", "1013  Newest")
-  game.quit()
+  game.quit("qy")
 
   var next = Game.new("{program} --puzzles given")
   next.press("\x1b[F\r", "Level 1013: Newest")
   next.press("h ", "Solved!")
   next.press("q", "1 of 1013 solved")
-  next.quit()
+  next.quit("qy")
 }
 
 fn main() {
