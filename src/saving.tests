@@ -142,6 +142,79 @@ test "a failed save adds nothing, and can be tried again" with scenarios {
   })
 }
 
+// Types the keys, and returns the screen once they've had time to work.
+fn screen_after(game: HostProcess, keys: Str) -> Text {
+  game.type_text(keys)
+  scenarios.wait(200ms)
+  frame_of(game).text()
+}
+
+// This is on the result of .G. in a table of two colors.
+const click_on_result = "\x1b[<0;9;15M"
+
+const answers = "y try again  n or Esc back to the workshop"
+
+test "Not saved stays until it's answered, and y tries again under the same name" with scenarios {
+  scenarios.run(main.main, autostart: false, () => {
+    game = start_game("--puzzles no/x")
+    asked = screen_after(game, "\r\t mkMine\r")
+    expect asked.contains("Not saved: no such file or folder.")
+    for keys in ["\r", " ", "u", "k", "q", click_on_result, "y"] {
+      expect screen_after(game, keys) == asked
+    }
+
+    expect asked.lines()[23].trim() == answers
+    scenarios.main_host().run_function(() => io.make_folders("no"))
+    menu = screen_after(game, each("y", "Y"))
+    expect menu.count("13  Mine") == 1 and menu.contains("1 of 13 solved")
+    expect menu.contains("Saved “Mine” for the next visitor.")
+    expect read_file("no/x") == "{sweep_line.replace("One", "Mine")}\n"
+  })
+}
+
+test "n or Esc after a failed save gives the workshop as it was, with its undos" with scenarios {
+  scenarios.run(main.main, autostart: false, () => {
+    game = start_game("--puzzles no/x")
+    untouched = screen_after(game, "\rm")
+    made = screen_after(game, "\t ")
+    press(game, "kMine\r", "Not saved")
+    expect screen_after(game, each("n", "N", "\x1b")) == made
+    expect screen_after(game, "u").contains("│· ██· →██│")
+    expect screen_after(game, "u").contains("nothing to undo")
+    expect screen_after(game, "\x1b[A".repeat(5)) == untouched
+    press(game, "qq", "0 of 12 solved")
+  })
+}
+
+type Abandoned {}
+
+// Holds the file meanwhile, as a game does in the middle of its save, and leaves it as it was.
+fn while_file_is_held(meanwhile: fn()) {
+  scenarios.main_host().run_function(() => {
+    io.save_with("puzzles", _ => {
+      meanwhile()
+      fail Abandoned {}
+    }) catch Abandoned(_) {}
+  })
+}
+
+test "nothing that's typed while a save waits for another game answers Not saved" with scenarios {
+  scenarios.run(main.main, autostart: false, () => {
+    game = start_game()
+    press(game, "{make_sweep}kOne", "One_")
+    while_file_is_held(() => {
+      _ = screen_after(game, "\r")
+      _ = screen_after(game, each("\r", " u", click_on_result, "n ", "y", "\x1b"))
+      expect becomes_true(6s, () => frame_of(game).text().contains("Not saved: it's busy."))
+    })
+
+    asked = screen_after(game, "")
+    expect asked.contains("Not saved: it's busy.") and read_file("puzzles") is none
+    press(game, "y", "Saved “One”")
+    expect read_file("puzzles") == "{sweep_line}\n"
+  })
+}
+
 test "a puzzle isn't saved to a file that has been damaged since the start" with scenarios {
   scenarios.run(main.main, autostart: false, () => {
     game = start_game()
