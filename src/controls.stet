@@ -19,6 +19,15 @@ spec fn has_nothing_to_lose(game: App) -> Bool {
     and every listed in game.puzzles { listed.attempt.edits_used() == 0 and not listed.was_won }
 }
 
+// The screen is telling the visitor that they may lose work.
+spec fn is_warning(game: App) -> Bool {
+  match game.screen {
+    :menu => game.asks_to_quit
+    :workshop(shop) => shop.question is some(:lose_changes) or shop.notice is some(:not_saved(_))
+    else => false
+  }
+}
+
 // Returns false if the event means nothing here. `corner` is where the stage is on the terminal.
 pub fn handle(edit game: App, event: Event, corner: (Int, Int)) -> Bool {
   // No level is ever removed, and only the workshop adds one.
@@ -38,6 +47,12 @@ pub fn handle(edit game: App, event: Event, corner: (Int, Int)) -> Bool {
   claim before ui.quit() {
     has_nothing_to_lose(old game)
       or (old game.asks_to_quit and event is :key(:char('y' | 'Y'), :plain))
+  }
+
+  // Until that's answered, no other key, click or paste changes anything.
+  claim if is_warning(old game)
+      and event is not :key(:char('y' | 'Y' | 'n' | 'N') | :escape, :plain) {
+    identical(game, old game)
   }
 
   match event {
