@@ -16,6 +16,7 @@ None.
 10. The table that I pressed b on is the table that the player starts from, entry for entry.
 11. The entries that I was given cost me no edits, and a reset goes back to them.
 12. In a window that's large enough, q never loses my edits, my ticks or my puzzle without asking.
+13. If my puzzle wasn't saved, the game keeps saying so until I answer, and the puzzle stays as I made it.
 
 ## Other rules that a player would notice
 - The allowance is a hard limit: a change that would pass it is refused. Winning looks only at the endings.
@@ -56,4 +57,5 @@ None.
 - A line lists a starting table only if that changes some cell, so other puzzles are written as they were before there was b.
 - Lines may end in CR LF, the last needs no ending, and a byte-order mark is skipped.
 - A save only adds a line. It fails if the file now has a bad line, since the puzzle wouldn't come back, or if another game holds the file for 5 seconds.
-- After a failed save, the workshop is as it was before k, and the menu has nothing new. Only if the disk fails a save's last sync twice can the file have a puzzle that the game said wasn't saved.
+- "Not saved" and its reason stay until they're answered. y tries again under the same name. After n or Esc, the workshop is as it was before k, and the menu has nothing new. Other keys and clicks do nothing.
+- Only if the disk fails a save's last sync twice can the file have a puzzle that the game said wasn't saved.

@@ -23,7 +23,7 @@ spec fn has_nothing_to_lose(game: App) -> Bool {
 spec fn is_warning(game: App) -> Bool {
   match game.screen {
     :menu => game.asks_to_quit
-    :workshop(shop) => shop.question is some(:lose_changes) or shop.notice is some(:not_saved(_))
+    :workshop(shop) => shop.question is some(:lose_changes | :not_saved(_, _))
     else => false
   }
 }
@@ -86,9 +86,7 @@ fn handle_key(edit game: App, pressed: Key) -> Bool {
   // Caps Lock mustn't make the game seem dead.
   key: Key = if pressed is :char(letter) { :char(letter.lower_ascii()) } else { pressed }
   if game.asks_to_quit { return quitting_key(edit game, key) }
-  if game.screen is :workshop(shop) and shop.question is some(:lose_changes) {
-    return leaving_key(edit game, key)
-  }
+  if is_asking(game) { return answer_key(edit game, key) }
 
   if game.shows_help or key == :char('?') {
     game.shows_help = not game.shows_help
@@ -104,7 +102,7 @@ fn handle_key(edit game: App, pressed: Key) -> Bool {
 }
 
 fn handle_click(edit game: App, column: Int, row: Int) {
-  if game.asks_to_quit or ui.elapsed() < game.ignores_clicks_until { return }
+  if is_asking(game) or ui.elapsed() < game.ignores_clicks_until { return }
   match game.screen {
     _ if game.shows_help => {
       game.shows_help = false
@@ -253,16 +251,21 @@ fn workshop_command(key: Key) -> workshop.Command? {
   }
 }
 
-// It takes a y to leave, so that one q too many can't lose the visitor's work.
-fn leaving_key(edit game: App, key: Key) -> Bool {
+// Only its answers end a question, so that one key too many can't lose the visitor's work.
+fn answer_key(edit game: App, key: Key) -> Bool {
   :workshop(shop) = edit game.screen else panic("the workshop isn't open")
-  match key {
-    :char('y') => game.screen = :puzzle
-    :char('n') | :escape => shop.dismiss()
+  match (copy shop.question, key) {
+    (some(:lose_changes), :char('y')) => game.screen = :puzzle
+    (some(:not_saved(made, _)), :char('y')) => save_and_keep(edit game, made)
+    (_, :char('n') | :escape) => shop.dismiss()
     else => return false
   }
 
   true
+}
+
+fn is_asking(game: App) -> Bool {
+  game.asks_to_quit or (game.screen is :workshop(shop) and shop.question is not none)
 }
 
 fn is_naming(game: App) -> Bool {
@@ -286,7 +289,7 @@ fn save_and_keep(edit game: App, made: Level) {
   if game.file is some(path) {
     puzzle_file.add(path, made) catch e {
       :workshop(shop) = edit game.screen else panic("the workshop isn't open")
-      return shop.report_unsaved(match e {
+      return shop.report_unsaved(made, match e {
         io.Error(failure) => "{failure.reason}"
         BadLine(bad) => "line {bad.number} of the file is damaged"
       })
@@ -298,7 +301,6 @@ fn save_and_keep(edit game: App, made: Level) {
 
 fn workshop_click(edit game: App, column: Int, row: Int) {
   :workshop(shop) = edit game.screen else panic("the workshop isn't open")
-  if shop.question is not none { return }
   if layout.entry_at(shop.draft.board.palette, column, row) is some(entry) {
     shop.apply(:go(:select_entry(entry)))
     if layout.is_result_column(column) { shop.apply(:change) }

@@ -133,7 +133,7 @@ test "a failed save adds nothing, and can be tried again" with scenarios {
     before = frame_of(game).text().lines()[..22].join("\n")
     press(game, "kOne\r", "Not saved: no such file or folder.")
     expect frame_of(game).text().starts_with(before)
-    press(game, "u", "Steps: 3")
+    press(game, "nu", "Steps: 3")
 
     scenarios.main_host().run_function(() => io.make_folders("day"))
     press(game, "kOne\r", "1 of 13 solved")
@@ -220,7 +220,7 @@ test "a puzzle isn't saved to a file that has been damaged since the start" with
     game = start_game()
     write_file("puzzles", "\nnonsense")
     press(game, "{make_sweep}kOne\r", "Not saved: line 2 of the file is damaged.")
-    press(game, "qq", "1 of 12 solved")
+    press(game, "nqq", "1 of 12 solved")
     expect read_file("puzzles") == "\nnonsense"
   })
 }

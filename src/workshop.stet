@@ -26,10 +26,9 @@ pub type Notice =
   | already_begins_here
   | already_won
   | bad_name
-  | not_saved(Text)
 
-// While one is being asked, keys only answer it. A name holds what's been typed so far.
-pub type Question = lose_changes | name(Text)
+// While one is being asked, keys only answer it.
+pub type Question = lose_changes | name(typed: Text) | not_saved(made: Level, reason: Text)
 
 pub type Workshop {
   pub readonly draft: Draft,
@@ -239,12 +238,11 @@ pub fn Workshop.dismiss(edit self) {
   @question = none
 }
 
-// The visitor is back where they were, and can try again.
-pub fn Workshop.report_unsaved(edit self, take reason: Text) {
+// Asks whether to try again.
+pub fn Workshop.report_unsaved(edit self, take made: Level, take reason: Text) {
   claim is_untouched(old self, self)
 
-  @notice = :not_saved(reason)
-  @question = none
+  @question = :not_saved(made, reason)
 }
 
 fn Workshop.typed(self) -> Text {

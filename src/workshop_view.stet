@@ -32,6 +32,10 @@ pub fn draw(edit frame: Frame, shown: Workshop, has_colors: Bool) {
       paint.key_help(edit frame, [("y", "leave"), ("n or Esc", "stay")])
     }
     some(:name(typed)) => draw_naming(edit frame, shown, typed)
+    some(:not_saved(_, reason)) => {
+      paint.status(edit frame, "Not saved: {reason}.", paint.bad)
+      paint.key_help(edit frame, [("y", "try again"), ("n or Esc", "back to the workshop")])
+    }
   }
 }
 
@@ -55,7 +59,6 @@ fn notice_text(notice: Notice, shown: Workshop) -> Text {
     :already_won if shown.draft.starting_rule != Rule.still() =>
       "Not kept: the starting table gives these last rows, so it would already win."
     :already_won => "Not kept: every row ends as it starts, so the puzzle would already be won."
-    :not_saved(reason) => "Not saved: {reason}."
     :bad_name => "Use 1 to {design.max_name_size} printable ASCII characters."
   }
 }

@@ -65,7 +65,7 @@ fn save_while_the_folder_comes_and_goes(program: system.Setting) {
   io.remove("day")
   game.press("\rh mkOne\r", "Not saved")
   io.make_folders("day")
-  game.press("kOne\r", "1 of 13 solved")
+  game.press("y", "1 of 13 solved")
   game.quit("qy")
 
   var next = Game.new("{program} --puzzles day/puzzles")
