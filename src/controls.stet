@@ -1,5 +1,6 @@
 // What each key and click does.
 import io
+import tasks
 import extra/term_ui as ui
 import extra/tui { Event, Key }
 import ./app { App }
@@ -7,11 +8,12 @@ import ./cursor { Motion }
 import ./layout
 import ./level { Level }
 import ./puzzle { Command }
-import ./puzzle_file
+import ./puzzle_file { Held }
 import ./puzzle_text { BadLine }
 import ./workshop
 
 const double_click_time = 500ms
+const time_between_tries = 20ms
 
 // The next game would be the same as this one: no edit, no tick, and no puzzle that's only here.
 spec fn has_nothing_to_lose(game: App) -> Bool {
@@ -53,6 +55,11 @@ pub fn handle(edit game: App, event: Event, corner: (Int, Int)) -> Bool {
   claim if is_warning(old game)
       and event is not :key(:char('y' | 'Y' | 'n' | 'N') | :escape, :plain) {
     identical(game, old game)
+  }
+
+  // While a save waits, not even an answer does.
+  claim if old game.screen is :workshop(shop) and shop.question is some(:waiting(_, _)) {
+    game.screen == old game.screen
   }
 
   match event {
@@ -255,8 +262,9 @@ fn workshop_command(key: Key) -> workshop.Command? {
 fn answer_key(edit game: App, key: Key) -> Bool {
   :workshop(shop) = edit game.screen else panic("the workshop isn't open")
   match (copy shop.question, key) {
+    (some(:waiting(_, _)), _) => return false
     (some(:lose_changes), :char('y')) => game.screen = :puzzle
-    (some(:not_saved(made, _)), :char('y')) => save_and_keep(edit game, made)
+    (some(:not_saved(made, _)), :char('y')) => begin_saving(edit game, made)
     (_, :char('n') | :escape) => shop.dismiss()
     else => return false
   }
@@ -278,21 +286,44 @@ fn naming_key(edit game: App, key: Key) -> Bool {
     :char(char) => shop.type_char(char)
     :backspace => shop.erase_char()
     :escape => shop.dismiss()
-    :enter => if shop.finish_naming() is some(made) { save_and_keep(edit game, made) }
+    :enter => if shop.finish_naming() is some(made) { begin_saving(edit game, made) }
     else => return false
   }
 
   true
 }
 
-fn save_and_keep(edit game: App, made: Level) {
+fn begin_saving(edit game: App, made: Level) {
+  save_and_keep(edit game, made, deadline: ui.elapsed() + puzzle_file.max_wait)
+}
+
+// A save waits between events, and not inside one. Otherwise the keys that were pressed meanwhile
+// would pile up, and could answer "Not saved" before it's been seen.
+pub fn continue_saving(edit game: App) {
+  claim game.puzzles.starts_with(old game.puzzles)
+  claim before App.keep(_, kept) {
+    old game.file is none or puzzle_file.add(kept: kept) returned _
+  }
+
+  :workshop(shop) = game.screen else return
+  some(:waiting(made, deadline)) = shop.question else return
+  if ui.every("save", time_between_tries) { save_and_keep(edit game, made, deadline) }
+}
+
+fn save_and_keep(edit game: App, made: Level, deadline: Duration) {
   if game.file is some(path) {
-    puzzle_file.add(path, made) catch e {
+    // A panic would take this event back, and a save that was waiting would then run a second time.
+    tasks.isolated(() => puzzle_file.add(path, made)) catch e {
       :workshop(shop) = edit game.screen else panic("the workshop isn't open")
-      return shop.report_unsaved(made, match e {
-        io.Error(failure) => "{failure.reason}"
-        BadLine(bad) => "line {bad.number} of the file is damaged"
-      })
+      shop.question = match e {
+        Held(_) if ui.elapsed() < deadline => :waiting(made, deadline)
+        Held(_) => :not_saved(made, "it's busy")
+        io.Error(failure) => :not_saved(made, "{failure.reason}")
+        BadLine(bad) => :not_saved(made, "line {bad.number} of the file is damaged")
+        tasks.StopReport(_) => :not_saved(made, "a bug stopped the save")
+      }
+
+      return
     }
   }
 

@@ -3,8 +3,11 @@ import io
 import ./level { Level }
 import ./puzzle_text
 
-// The screen stands still while a save waits for another game's.
-const max_wait = 5s
+// How long a save may wait for another game's.
+pub const max_wait = 5s
+
+// Another game is saving. Nothing was written, so it's safe to try again.
+pub data Held {}
 
 pub fn load(path: Path) -> List<Level> {
   claim never uses files except [files.read]
@@ -19,11 +22,13 @@ pub fn add(path: Path, kept: Level) {
   claim never uses files except [io.update]
 
   var proposed: List<u8>? = none
-  io.update(path, wait: max_wait, contents => {
+  io.update(path, wait: 0s, contents => {
     longer = puzzle_text.with_puzzle(contents else [], kept)
     proposed = longer
     longer
   }) catch io.Error(failure) {
+    if proposed is none and failure.reason == :busy { fail Held {} }
+
     // The last sync can fail when the new file is already in place. Taking the line out again might
     // remove another game's that looks the same, so finish the save instead.
     wanted = proposed else fail failure

@@ -215,6 +215,47 @@ test "nothing that's typed while a save waits for another game answers Not saved
   })
 }
 
+test "a save that waits goes through once the other game is done, at any size" with scenarios {
+  scenarios.run(main.main, autostart: false, () => {
+    game = start_game()
+    while_file_is_held(() => {
+      press(game, "{make_sweep}kOne\r", "Waiting for another game")
+      game.resize(each(80, 79), 24)
+      scenarios.wait(4s)
+    })
+
+    expect becomes_true(1s, () => read_file("puzzles") == "{sweep_line}\n")
+    game.resize(80, 24)
+    press(game, "", "Saved “One”")
+    press(game, "", "1 of 13 solved")
+  })
+}
+
+test "whatever fails in a save that has waited, it ends, and adds at most one line" with scenarios {
+  set_time_limit(120s)
+  scenarios.run(main.main, autostart: false, () => {
+    game = start_game()
+    while_file_is_held(() => press(game, "{make_sweep}kOne\r", "Waiting for another game"))
+    simulate(() => scenarios.wait(1s))
+    expect becomes_true(60s, () => {
+      game.exit_code() is not none or not frame_of(game).text().contains("Waiting")
+    })
+
+    expect (read_file("puzzles") else "").count("One") <= 1
+  })
+}
+
+test "Ctrl-C quits at once while a save waits" with scenarios {
+  scenarios.run(main.main, autostart: false, () => {
+    game = start_game()
+    while_file_is_held(() => {
+      press(game, "{make_sweep}kOne\r", "Waiting for another game")
+      game.type_text("\x03")
+      expect game.wait_for_exit(100ms) == 130
+    })
+  })
+}
+
 test "a puzzle isn't saved to a file that has been damaged since the start" with scenarios {
   scenarios.run(main.main, autostart: false, () => {
     game = start_game()

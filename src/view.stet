@@ -13,6 +13,7 @@ import ./workshop_view
 
 // This runs again after every event, so change the state only inside a handler.
 pub fn show(edit game: App, has_colors: Bool) {
+  controls.continue_saving(edit game)
   ui.with_size((columns, rows) => {
     if columns < layout.columns or rows < layout.rows { return ask_for_room() }
 

@@ -28,7 +28,12 @@ pub type Notice =
   | bad_name
 
 // While one is being asked, keys only answer it.
-pub type Question = lose_changes | name(typed: Text) | not_saved(made: Level, reason: Text)
+pub type Question =
+  | lose_changes
+  | name(typed: Text)
+  // Another game has the file. No key answers this, and the save fails if it lasts to the deadline.
+  | waiting(made: Level, deadline: Duration)
+  | not_saved(made: Level, reason: Text)
 
 pub type Workshop {
   pub readonly draft: Draft,
@@ -236,13 +241,6 @@ pub fn Workshop.dismiss(edit self) {
 
   @notice = none
   @question = none
-}
-
-// Asks whether to try again.
-pub fn Workshop.report_unsaved(edit self, take made: Level, take reason: Text) {
-  claim is_untouched(old self, self)
-
-  @question = :not_saved(made, reason)
 }
 
 fn Workshop.typed(self) -> Text {

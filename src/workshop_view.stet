@@ -32,6 +32,8 @@ pub fn draw(edit frame: Frame, shown: Workshop, has_colors: Bool) {
       paint.key_help(edit frame, [("y", "leave"), ("n or Esc", "stay")])
     }
     some(:name(typed)) => draw_naming(edit frame, shown, typed)
+    some(:waiting(_, _)) =>
+      paint.status(edit frame, "Waiting for another game to finish saving.", paint.plain)
     some(:not_saved(_, reason)) => {
       paint.status(edit frame, "Not saved: {reason}.", paint.bad)
       paint.key_help(edit frame, [("y", "try again"), ("n or Esc", "back to the workshop")])
