@@ -1,4 +1,5 @@
 // These tests run whole games on one simulated machine, so that they share its disk.
+import file_details
 import io
 import extra/tui { Frame }
 import server/scenarios { HostProcess, becomes_true, read_file, start_command, write_file }
@@ -271,6 +272,42 @@ test "without the option, nothing is written" with scenarios {
     press(start_game(""), "{make_sweep}kQuick Hum 2\r", "until the game ends")
     expect scenarios.count_writes_containing("Quick Hum 2") == 0
     press(start_game(""), "", "0 of 12 solved")
+  })
+}
+
+const warning = "Puzzles can't be saved"
+
+test "the menu warns of a missing folder from the start, until a save succeeds" with scenarios {
+  scenarios.run(main.main, autostart: false, () => {
+    game = start_game("--puzzles no/x")
+    menu = frame_of(game).text()
+    expect menu.contains("{warning}: no such file or folder.") and menu.contains("0 of 12 solved")
+    press(game, "{make_sweep_in_workshop}kMine\r", "Not saved")
+    expect screen_after(game, "nqyq") == menu
+
+    scenarios.main_host().run_function(() => io.make_folders("no"))
+    press(game, "{make_sweep_in_workshop}kMine\r", "Saved “Mine”")
+    expect not frame_of(game).text().contains(warning)
+    expect not screen_after(game, "\rmqq").contains(warning)
+  })
+}
+
+test "the menu warns of a read-only file or folder, whose puzzles can be won" with scenarios {
+  scenarios.run(main.main, autostart: false, () => {
+    write_file("day/puzzles", sweep_line)
+    is_file = each(true, false)
+    scenarios.main_host().run_function(() => {
+      if is_file {
+        file_details.chmod("day/puzzles", 0o444)
+      } else {
+        file_details.chmod("day", 0o555)
+      }
+    })
+
+    game = start_game("--puzzles day/puzzles")
+    press(game, "", "{warning}: access is denied.")
+    press(game, "", "0 of 13 solved")
+    press(game, "{end_key}\rh ", "Solved!")
   })
 }
 
