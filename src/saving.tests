@@ -311,6 +311,46 @@ test "the menu warns of a read-only file or folder, whose puzzles can be won" wi
   })
 }
 
+type Access = missing | read_only | writable
+
+// Lays out day/puzzles, and a link to it.
+fn set_up_day(folder: Access, file: Access) {
+  scenarios.main_host().run_function(() => {
+    file_details.make_symlink("day/puzzles", "link")
+    if folder == :missing { return }
+    io.make_folders("day")
+    if file != :missing { io.save("day/puzzles", sweep_line) }
+    if file == :read_only { file_details.chmod("day/puzzles", 0o444) }
+    if folder == :read_only { file_details.chmod("day", 0o555) }
+  })
+}
+
+// Every name on the disk, hidden or not, and the puzzles' text.
+fn disk_contents() -> (List<Text>, Text?) {
+  entries = scenarios.main_host().run_function(() => io.walk(".", _ => true))
+  (entries.map(entry => entry.name), read_file("day/puzzles"))
+}
+
+test "the menu warns exactly if a save would fail, and finding out changes nothing" with scenarios {
+  scenarios.run(main.main, autostart: false, () => {
+    set_up_day(folder: each(Access.all), file: each(Access.all))
+    before = disk_contents()
+    game = start_game("--puzzles {each("day/puzzles", "link")}")
+    has_warned = frame_of(game).text().contains(warning)
+    expect disk_contents() == before
+
+    outcome = screen_after(game, "{make_sweep}kTwo\r")
+    expect outcome.contains("Not saved") == has_warned
+    expect outcome.contains("Saved “Two”") == not has_warned
+  })
+}
+
+test "a game starts at once, with no warning, while another holds the file" with scenarios {
+  scenarios.run(main.main, autostart: false, () => {
+    while_file_is_held(() => { expect not frame_of(start_game()).text().contains(warning) })
+  })
+}
+
 test "whatever fails while two games save at once, each that says so has saved" with scenarios {
   set_time_limit(120s)
   scenarios.run(main.main, autostart: false, () => {
