@@ -56,6 +56,7 @@ None.
 - A line that's damaged, or that the workshop couldn't have kept, stops the game from starting. That includes a starting table or a solution with an entry that's listed twice or changes nothing, and a solution with one that produces no cell.
 - A line lists a starting table only if that changes some cell, so other puzzles are written as they were before there was b.
 - Lines may end in CR LF, the last needs no ending, and a byte-order mark is skipped.
+- The menu's warning that puzzles can't be saved comes only from the check at the start, and only a save that succeeds removes it. Another game's save is no reason to warn, and while one is under way, the check can't see that the folder is read-only. Like a save, the check removes a hidden draft that a crash left.
 - A save only adds a line. It fails if the file now has a bad line, since the puzzle wouldn't come back, or if another game holds the file for 5 seconds. The screen says that it's waiting, and keys and clicks do nothing meanwhile, not even y, n or Esc. Ctrl-C still quits.
 - "Not saved" and its reason stay until they're answered. y tries again under the same name. After n or Esc, the workshop is as it was before k, and the menu has nothing new. Other keys and clicks do nothing.
 - Only if the disk fails a save's last sync twice, or a panic stops a save, can the file have a puzzle that the game said wasn't saved.

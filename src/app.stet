@@ -19,6 +19,8 @@ pub type App {
   pub asks_to_quit: Bool = false,
   // Kept puzzles are saved here.
   pub readonly file: Path? = none,
+  // What was found at the start to stop every save, until one succeeds.
+  pub readonly why_unsavable: Text? = none,
   // The puzzle that the last visit to the workshop added.
   pub readonly just_kept: Size? = none,
   // This is counted from the program's start.
@@ -26,8 +28,12 @@ pub type App {
 } where current < puzzles.size
 
 // The puzzles that visitors have kept follow the game's own.
-pub fn App.new(kept: [Level] = [], take file: Path? = none) -> App {
-  App { puzzles: (levels.all + kept).map(played => Puzzle.new(played)), file }
+pub fn App.new(
+  kept: [Level] = [],
+  take file: Path? = none,
+  take why_unsavable: Text? = none,
+) -> App {
+  App { puzzles: (levels.all + kept).map(played => Puzzle.new(played)), file, why_unsavable }
 }
 
 pub fn App.puzzle(self) -> read Puzzle { @puzzles[@current] }
@@ -67,6 +73,7 @@ pub fn App.keep(edit self, take made: Level) {
   @puzzles.push(Puzzle.new(made))
   @current = @puzzles.size - 1
   @just_kept = @current
+  @why_unsavable = none
   @screen = :menu
 }
 

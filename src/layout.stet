@@ -12,7 +12,8 @@ pub const heading_row = 4
 pub const status_row = 22
 pub const keys_row = 23
 
-// The list of levels.
+// The line below the menu's title, and the list of levels.
+pub const warning_row = 1
 pub const menu_row = 9
 pub const menu_width = 28
 pub const menu_height = 12

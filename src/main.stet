@@ -38,7 +38,7 @@ fn run_on_screen(edit app: App) -> ui.Ending {
 
 fn new_game(puzzles: cli.File?) -> App {
   file = puzzles else return App.new()
-  App.new(puzzle_file.load(file.path()), file.path())
+  App.new(puzzle_file.load(file.path()), file.path(), puzzle_file.why_unsavable(file.path()))
 }
 
 pub fn main() -> u8 {

@@ -23,6 +23,10 @@ pub fn draw(edit frame: Frame, game: App) {
     color: paint.shade(:gold, false),
   })
 
+  if game.why_unsavable is some(reason) {
+    frame.put(1, layout.warning_row, "Puzzles can't be saved: {reason}.", paint.bad)
+  }
+
   paint.paragraph(edit frame, 2, [Run { text: instructions, style: paint.plain }])
   paint.picture(edit frame, picture_column, layout.menu_row, picture)
 

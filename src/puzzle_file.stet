@@ -15,6 +15,20 @@ pub fn load(path: Path) -> List<Level> {
   puzzle_text.parse(io.read(path) catch io.Error { reason: :missing, .. } { [] })
 }
 
+type Abandoned {}
+
+// Says why no save can succeed, if the folder is missing, or it or the file is read-only. It finds
+// out by beginning a save and abandoning it, which never waits.
+pub fn why_unsavable(path: Path) -> Text? {
+  io.save_with(path, _ => fail Abandoned {}) catch e {
+    if e is io.Error(failure) and failure.reason is :missing | :denied | :read_only {
+      return "{failure.reason}"
+    }
+  }
+
+  none
+}
+
 // Once this returns, the puzzle is on the disk. It replaces the file in one step, because a crash
 // in the middle of an append could leave half a line, which would stop every later game.
 pub fn add(path: Path, kept: Level) {

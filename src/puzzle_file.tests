@@ -19,6 +19,12 @@ test "a missing file has no puzzles, but one that can't be read is an error" {
   expect load("puzzles") fails io.Error { reason: :denied, .. }
 }
 
+test "a read-only disk is a reason to warn" {
+  Disk.draft.answer_next(:failed(:read_only))
+  expect why_unsavable("puzzles") == "the disk is read-only"
+  expect why_unsavable("puzzles") is none and Fs.files.is_empty()
+}
+
 test "a save to a full disk, or after a bad line, leaves the file as it was" {
   add("puzzles", named("One"))
   if each(true, false) { Fs.free_bytes = 0 } else { io.append_lines("puzzles", "nonsense\n") }

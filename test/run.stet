@@ -73,6 +73,15 @@ fn save_while_the_folder_comes_and_goes(program: system.Setting) {
   next.quit("q")
 }
 
+fn warn_of_a_missing_folder(program: system.Setting) {
+  var game = Game.new("{program} --puzzles no/x")
+  game.press("", "Puzzles can't be saved: no such file or folder.")
+  game.press("\rh mkMine\r\r", "Not saved")
+  io.make_folders("no")
+  game.press("y", "Saved “Mine”")
+  game.quit("qy")
+}
+
 // Each of these has as many cells, steps and letters as it can.
 fn save_after_a_thousand_puzzles(program: system.Setting) {
   line =
@@ -112,6 +121,7 @@ fn main() {
   program = settings.text("PROGRAM") else panic("PROGRAM isn't set")
   win_a_level(program)
   save_while_the_folder_comes_and_goes(program)
+  warn_of_a_missing_folder(program)
   save_after_a_thousand_puzzles(program)
   save_after_a_thousand_head_starts(program)
 }
