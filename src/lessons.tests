@@ -181,3 +181,15 @@ test "a spare edit that keeps the arithmetic lesson keeps the arithmetic" {
     }
   }
 }
+
+const three_sums = "Your table gets all three sums right. Some tables this small can compute whatever any computer can."
+
+test "Take away's known solution gets 3 - 2 wrong with no gap, so it's only praised for three sums" {
+  played = titled("Take away")
+  expect played.solution.history(rule.parse_row("GGBBB"), 10)[10] == rule.parse_row(".....")
+  expect entered(played, played.solution).lesson() == three_sums
+
+  spare = played.solution.with_changes("B..>B")
+  expect spare.history(rule.parse_row("G...BBB."), 10)[10] == rule.parse_row(".....BBB")
+  expect entered(played, spare).lesson() == three_sums
+}
