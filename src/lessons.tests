@@ -193,3 +193,12 @@ test "Take away's known solution gets 3 - 2 wrong with no gap, so it's only prai
   expect spare.history(rule.parse_row("G...BBB."), 10)[10] == rule.parse_row(".....BBB")
   expect entered(played, spare).lesson() == three_sums
 }
+
+// A level's own lesson is chosen by the histories, and many tables give the same ones.
+test "what a lesson says of the player's table, every win is told" {
+  for played in levels.all {
+    if played.lesson.lower_ascii().contains("your table") {
+      expect played.lesson == played.other_lesson
+    }
+  }
+}
