@@ -31,7 +31,7 @@ None.
 - All levels are open from the start, and the first follows the last. Each keeps its table and its undos until the program ends.
 - A level keeps its tick in the menu once it has been won, even with hints, and even if its table is changed afterward.
 - A reset can be undone.
-- A level's own lesson is shown if the player's histories are the known solution's. Any other win counts just the same, and gets a second lesson that's true of it.
+- A level's own lesson is shown if the player's histories are the known solution's. Any other win counts just the same, and gets a second lesson that's true of it. In Take away, every win is told just that it gets all three sums right.
 - A hint leads toward the known solution, so it may ask for an edit to be changed that was on the way to another one.
 - The playground works on a copy of the table, which is dropped on leaving. Its picture has no selectable cells.
 - q in the menu asks first if any level has an edit or a tick, or a puzzle was kept with no file. Undos alone don't count. Only y then quits, n or Esc stays, and other keys, clicks and the wheel do nothing. Ctrl-C never asks.

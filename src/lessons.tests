@@ -144,13 +144,15 @@ test "neighbors are said to have swapped only if they did" {
   }
 }
 
+const three_sums = "Your table gets all three sums right. Some tables this small can compute whatever any computer can."
+
 fn subtracts(tried: Rule, blues: Size, golds: Size) -> Bool {
   start = rule.parse_row("G".repeat(golds) + ".." + "B".repeat(blues))
   ending = tried.history(start, 30)[30]
   ending.count(color => color == :blue) == blues - golds and not ending.has(:gold)
 }
 
-test "a table is said to do arithmetic only if it cancels as the known one does" {
+test "a table that gets the three sums by luck is told the same as the known one" {
   played = titled("Take away")
   for blues in 0..=6 {
     for golds in 0..=blues { expect subtracts(played.solution, blues, golds) }
@@ -158,31 +160,33 @@ test "a table is said to do arithmetic only if it cancels as the known one does"
 
   lucky = played.starting_rule.with_changes(".G.>. G..>G .BB>. BB.>. ..G>B B..>B B.G>G BG.>. GG.>.")
   expect not subtracts(lucky, 4, 1)
-  expect not lesson_of(entered(played, lucky)).contains("arithmetic")
+  expect lesson_of(entered(played, lucky)) == three_sums
 }
 
-test "a spare edit that keeps the arithmetic lesson keeps the arithmetic" {
+test "a spare edit keeps the lesson if it wins, and the cancelling if it keeps the histories" {
   played = titled("Take away")
   expect played.allowance == played.solution.distance(played.starting_rule) + 1
 
-  var praised = Set<Rule>()
+  var known_ways = Set<Rule>()
   for entry in played.palette.entries() {
     for color in Color.all {
       tried = played.solution.changed(entry, color)
-      if entered(played, tried).lesson() == played.lesson { praised.add(tried) }
+      lesson = entered(played, tried).lesson() else continue
+      expect lesson == three_sums
+      if played.examples.all(sum => sum.history(tried) == sum.history(played.solution)) {
+        known_ways.add(tried)
+      }
     }
   }
 
   // The known solution's histories leave ten entries unused, and each has two other colors.
-  expect praised.size == 21
-  for tried in praised {
+  expect known_ways.size == 21
+  for tried in known_ways {
     for blues in 0..=6 {
       for golds in 0..=blues { expect subtracts(tried, blues, golds) }
     }
   }
 }
-
-const three_sums = "Your table gets all three sums right. Some tables this small can compute whatever any computer can."
 
 test "Take away's known solution gets 3 - 2 wrong with no gap, so it's only praised for three sums" {
   played = titled("Take away")

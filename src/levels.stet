@@ -164,8 +164,8 @@ pub const all: List<Level> = [
   Level {
     title: "Take away",
     task: "Make the row do sums: 3 - 1, 3 - 2 and 3 - 3. Each gold cell has to cancel one blue cell.",
-    lesson: "Your table does arithmetic. Some tables this small can compute whatever any computer can.",
-    other_lesson: "Your table gets all three sums right. Some tables this small can compute whatever any computer can.",
+    lesson: three_sums_lesson,
+    other_lesson: three_sums_lesson,
     palette: :three_colors,
     starting_rule: Rule.still(),
     solution: still_except("G..>G G.G>G G.B>G .G.>. GG.>. .GB>. GBB>. GB.>."),
@@ -177,6 +177,9 @@ pub const all: List<Level> = [
     ],
   },
 ]
+
+// Even the known solution gets other sums wrong, so every win is told the same.
+const three_sums_lesson: Text = "Your table gets all three sums right. Some tables this small can compute whatever any computer can."
 
 fn example(start: Str, steps: Size, target: Str) -> Example {
   Example { start: rule.parse_row(start), steps, target: rule.parse_row(target) }
