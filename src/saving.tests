@@ -115,6 +115,21 @@ test "q quits at once if the only work is a puzzle that's saved" with scenarios 
   })
 }
 
+test "the last win replaces the news of a kept puzzle" with scenarios {
+  (arguments, news) = each(
+    ("", "Kept “Mine” until the game ends."),
+    ("--puzzles puzzles", "Saved “Mine” for the next visitor."),
+  )
+  scenarios.run(main.main, autostart: false, () => {
+    game = start_game(arguments)
+    win_next = "n" + "h ".repeat(12)
+    press(game, "\r\t mkMine\r\r{win_next.repeat(12)}nq", "12 of 13 solved")
+    press(game, "", news)
+    press(game, "\rh q", "You've solved")
+    expect frame_of(game).text().lines()[22].trim() == "You've solved all 13 levels. Well done!"
+  })
+}
+
 test "a last line needs no ending" with scenarios {
   scenarios.run(main.main, autostart: false, () => {
     write_file("puzzles", sweep_line)
