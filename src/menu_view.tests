@@ -67,3 +67,76 @@ test "the wheel doesn't change the level anywhere else" {
   before = player.press(each("?", "\r", "\rw", "\rm"))
   expect player.press(wheel_down) == before and player.game.current == 0
 }
+
+// Returns all the words on the menu in reading order, without the picture.
+fn words_on(game: App) -> Text {
+  var frame = paint.blank((80, 24))
+  draw(edit frame, game)
+  frame.text()
+    .words()
+    .filter(word => not word.chars.list().all(char => char is '▀' | '▄' | '█'))
+    .join(" ")
+}
+
+// Returns what the menu should say, from top to bottom.
+fn wanted_words(game: App, solved: Size, news: Str) -> Text {
+  count = game.puzzles.size
+  (first, end) = layout.menu_window(count, game.current)
+  var parts: List<Text> = ["WRITE THE LOCAL RULE"]
+  if game.why_unsavable is some(reason) { parts.push("Puzzles can't be saved: {reason}.") }
+  parts.push(instructions)
+  if first > 0 { parts.push("↑ {first} more") }
+  for index in first..end {
+    tick = if index < solved { "✓" } else { "" }
+    parts.push("{tick} {index + 1} {game.puzzles[index].attempt.level.title}")
+  }
+
+  if end < count { parts.push("↓ {count - end} more") }
+  keys = "↑↓ choose Enter play q quit ? all keys"
+  parts.push(
+    if game.asks_to_quit {
+      "Quit, and lose everything that isn't saved? y quit n or Esc stay"
+    } else if solved == count {
+      "You've solved all {count} levels. Well done! {keys}"
+    } else {
+      "{solved} of {count} solved {news} {keys}"
+    }
+  )
+
+  parts.join(" ").words().list().join(" ")
+}
+
+test "every mix of the menu's messages can be read whole, and so can the list" {
+  made = design.to_level(level_draft("Dust", ".G.>."), name_of(1))
+  earlier = List.filled(each(0, 100), made)
+  (has_file, reason) =
+    each<(Bool, Text?)>((false, none), (true, none), (true, "no such file or folder"))
+  var game = if has_file { App.new(earlier, "puzzles", reason) } else { App.new(earlier) }
+  has_kept = each(false, true)
+  if has_kept { game.keep(made) }
+
+  solved = game.puzzles.size - each(0, 1)
+  for index in 0..solved {
+    game.open_level(index)
+    while not game.puzzle().was_won {
+      game.play(:hint)
+      game.play(:change)
+    }
+  }
+
+  news = if has_file {
+    "Saved “{made.title}” for the next visitor."
+  } else {
+    "Kept “{made.title}” until the game ends."
+  }
+
+  last = game.puzzles.size - 1
+  for highlighted in [0, last / 2, last] {
+    game.scroll(highlighted - game.current)
+    for asks_to_quit in [false, true] {
+      game.asks_to_quit = asks_to_quit
+      shown_news = if has_kept and highlighted == last { news } else { "" }
+      expect words_on(game) == wanted_words(game, solved, shown_news)
+    }
+  }
+}
