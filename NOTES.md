@@ -17,6 +17,7 @@ None.
 11. The entries that I was given cost me no edits, and a reset goes back to them.
 12. In a window that's large enough, q never loses my edits, my ticks or my puzzle without asking.
 13. If my puzzle wasn't saved, the game keeps saying so until I answer, and the puzzle stays as I made it.
+14. Every message on the screen can be read whole.
 
 ## Other rules that a player would notice
 - The allowance is a hard limit: a change that would pass it is refused. Winning looks only at the endings.
@@ -49,6 +50,7 @@ None.
 - Leaving asks first if the table, the starting table, the rows or the steps differ from what the workshop opened with. Only y then leaves, and n or Esc stays.
 - A kept puzzle's goals are the last rows, and it opens on the whole starting table, even entries that produce no cell. Its known solution is that table with the starred entries that produced some cell, and its allowance is their number. It's refused if the starting table gives the same last rows, even by other histories.
 - A name has 1 to 18 printable ASCII characters, and no space at either end. Any other character, or a 19th, is refused as it's typed. Names may repeat.
+- The menu says that a puzzle was kept or saved while it's highlighted, until the workshop is opened again or every level is solved.
 - Kept puzzles follow level 12, oldest first. In the menu, ↑ and ↓ go round, but pages and the wheel stop at the ends.
 
 ### The file of puzzles

@@ -45,17 +45,9 @@ fn draw_status(edit frame: Frame, game: App) {
     paint.status(edit frame, "You've solved all {solved} levels. Well done!", paint.good)
   } else {
     paint.status(edit frame, "{solved} of {game.puzzles.size} solved", paint.faint)
-  }
-
-  if game.just_kept == game.current {
-    name = game.puzzle().attempt.level.title
-    news = if game.file is none {
-      "Kept “{name}” until the game ends."
-    } else {
-      "Saved “{name}” for the next visitor."
+    if game.just_kept == game.current {
+      frame.put(picture_column, layout.status_row, news_of_keeping(game), paint.good)
     }
-
-    frame.put(picture_column, layout.status_row, news, paint.good)
   }
 
   paint.key_help(edit frame, [
@@ -64,6 +56,15 @@ fn draw_status(edit frame: Frame, game: App) {
     ("q", "quit"),
     ("?", "all keys"),
   ])
+}
+
+fn news_of_keeping(game: App) -> Text {
+  name = game.puzzle().attempt.level.title
+  if game.file is none {
+    "Kept “{name}” until the game ends."
+  } else {
+    "Saved “{name}” for the next visitor."
+  }
 }
 
 fn draw_list(edit frame: Frame, game: App) {

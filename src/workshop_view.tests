@@ -1,4 +1,6 @@
 // These tests use the workshop by its keys and clicks, and read the screen back.
+import system { FsError }
+import ./design
 import ./levels
 import ./player { Player, backspace, boxed_line, down, left, right, up }
 import ./rule { Entry, Rule }
@@ -216,4 +218,17 @@ test "Esc goes back from the name to the workshop as it was, and clicks do nothi
   expect naming.contains("Type a name: Ab_") and player.click(8, 14) == naming
   expect player.press("\x1b") == before
   expect player.press("k").contains("Type a name: _")
+}
+
+test "every reason for a failed save can be read whole, with the answers" {
+  var player = Player.in_level(each(1, 12))
+  _ = player.press("m")
+  made = design.to_level(samples.level_draft("Dust", ".G.>."), "Mine")
+  for reason in FsError.all {
+    :workshop(shop) = edit player.game.screen else panic("the workshop isn't open")
+    shop.question = :not_saved(made, "{reason}")
+    lines = player.look().lines()
+    expect lines[22] == " Not saved: {reason}."
+    expect lines[23] == " y try again  n or Esc back to the workshop"
+  }
 }
