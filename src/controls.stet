@@ -7,7 +7,7 @@ import ./app { App }
 import ./cursor { Motion }
 import ./layout
 import ./level { Level }
-import ./puzzle { Command }
+import ./puzzle { Command, Puzzle }
 import ./puzzle_file { Held }
 import ./puzzle_text { BadLine }
 import ./workshop
@@ -28,6 +28,19 @@ spec fn is_warning(game: App) -> Bool {
     :workshop(shop) => shop.question is some(:lose_changes | :not_saved(_, _))
     else => false
   }
+}
+
+// The puzzle whose save is waiting, or has failed.
+spec fn unsaved_puzzle(game: App) -> Level? {
+  :workshop(shop) = game.screen else return none
+  some(:waiting(made, _) | :not_saved(made, _)) = shop.question else return none
+  made
+}
+
+// If there was such a puzzle, it's now in the menu or still on offer, exactly as it was.
+spec fn has_held_on(before: App, after: App) -> Bool {
+  made = unsaved_puzzle(before) else return true
+  after.puzzles == before.puzzles + [Puzzle.new(made)] or unsaved_puzzle(after) == made
 }
 
 // Returns false if the event means nothing here. `corner` is where the stage is on the terminal.
@@ -60,6 +73,15 @@ pub fn handle(edit game: App, event: Event, corner: (Int, Int)) -> Bool {
   // While a save waits, not even an answer does.
   claim if old game.screen is :workshop(shop) and shop.question is some(:waiting(_, _)) {
     game.screen == old game.screen
+  }
+
+  // Only n or Esc gives up on a save, and the workshop is then as the visitor left it.
+  claim has_held_on(old game, game) or event is :key(:char('n' | 'N') | :escape, :plain)
+  claim if unsaved_puzzle(old game) is not none
+      and (old game.screen, game.screen) is (:workshop(before), :workshop(after)) {
+    after.draft == before.draft
+      and after.earlier == before.earlier
+      and after.cursor == before.cursor
   }
 
   match event {
@@ -300,7 +322,7 @@ fn begin_saving(edit game: App, made: Level) {
 // A save waits between events, and not inside one. Otherwise the keys that were pressed meanwhile
 // would pile up, and could answer "Not saved" before it's been seen.
 pub fn continue_saving(edit game: App) {
-  claim game.puzzles.starts_with(old game.puzzles)
+  claim game.puzzles.starts_with(old game.puzzles) and has_held_on(old game, game)
   claim before App.keep(_, kept) {
     old game.file is none or puzzle_file.add(kept: kept) returned _
   }
