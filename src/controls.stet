@@ -43,6 +43,12 @@ spec fn has_held_on(before: App, after: App) -> Bool {
   after.puzzles == before.puzzles + [Puzzle.new(made)] or unsaved_puzzle(after) == made
 }
 
+// If the workshop is still open, it has the same draft, undos and selection.
+spec fn has_same_workshop(before: App, after: App) -> Bool {
+  (:workshop(was), :workshop(now)) = (before.screen, after.screen) else return true
+  now.draft == was.draft and now.earlier == was.earlier and now.cursor == was.cursor
+}
+
 // Returns false if the event means nothing here. `corner` is where the stage is on the terminal.
 pub fn handle(edit game: App, event: Event, corner: (Int, Int)) -> Bool {
   // No level is ever removed, and only the workshop adds one.
@@ -64,7 +70,7 @@ pub fn handle(edit game: App, event: Event, corner: (Int, Int)) -> Bool {
       or (old game.asks_to_quit and event is :key(:char('y' | 'Y'), :plain))
   }
 
-  // Until that's answered, no other key, click or paste changes anything.
+  // Until a warning is answered, no other key, click or paste changes anything.
   claim if is_warning(old game)
       and event is not :key(:char('y' | 'Y' | 'n' | 'N') | :escape, :plain) {
     identical(game, old game)
@@ -77,12 +83,7 @@ pub fn handle(edit game: App, event: Event, corner: (Int, Int)) -> Bool {
 
   // Only n or Esc gives up on a save, and the workshop is then as the visitor left it.
   claim has_held_on(old game, game) or event is :key(:char('n' | 'N') | :escape, :plain)
-  claim if unsaved_puzzle(old game) is not none
-      and (old game.screen, game.screen) is (:workshop(before), :workshop(after)) {
-    after.draft == before.draft
-      and after.earlier == before.earlier
-      and after.cursor == before.cursor
-  }
+  claim if is_asking(old game) { has_same_workshop(old game, game) }
 
   match event {
     :key(pressed, :plain) => handle_key(edit game, pressed)
@@ -323,6 +324,7 @@ fn begin_saving(edit game: App, made: Level) {
 // would pile up, and could answer "Not saved" before it's been seen.
 pub fn continue_saving(edit game: App) {
   claim game.puzzles.starts_with(old game.puzzles) and has_held_on(old game, game)
+  claim has_same_workshop(old game, game)
   claim before App.keep(_, kept) {
     old game.file is none or puzzle_file.add(kept: kept) returned _
   }
