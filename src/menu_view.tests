@@ -140,3 +140,13 @@ test "every mix of the menu's messages can be read whole, and so can the list" {
     }
   }
 }
+
+test "the news of a kept puzzle shows while it's highlighted, until the workshop is opened" {
+  news = "Kept “Mine” until the game ends."
+  var player = Player.at_menu()
+  expect player.press("\r\t mkMine\r").contains(news)
+  expect not player.press(up).contains(news)
+  expect player.press(down).contains(news)
+  expect player.press("\rq").contains(news)
+  expect player.press("\rmqq").lines()[22].trim() == "1 of 13 solved"
+}

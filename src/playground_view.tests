@@ -1,6 +1,7 @@
 import colors { ColorSupport }
 import ./attempt { Attempt }
 import ./levels
+import ./player { Player }
 import ./screen_reader { Screen }
 
 fn seen_on(terminal: ColorSupport, shown: Playground) -> Screen {
@@ -39,4 +40,18 @@ test "without colors, gold and blue look different in the picture" {
   draw(edit frame, Playground.new(Attempt.new(levels.all[7]), 1), has_colors: false)
   top = frame.text().lines()[4].char_list()[34..]
   expect top.has('█') and top.has('▒')
+}
+
+test "a click selects or changes an entry of the copy, and does nothing on the picture" {
+  var player = Player.in_level(8)
+  level = player.look()
+  opened = player.press("w")
+  expect opened.lines()[0].trim() == "Playground" and player.click(50, 10) == opened
+
+  stays = "This entry: gold between empty and empty stays gold."
+  expect player.click(14, 5).contains(stays)
+  expect player.click(19, 5).contains("This entry: gold between empty and empty becomes blue.")
+  expect player.press("q") == level and level.contains("Edits used: 0 of 4")
+  _ = player.press("w")
+  expect player.click(14, 5).contains(stays)
 }

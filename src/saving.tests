@@ -388,3 +388,64 @@ test "whatever fails while two games save at once, each that says so has saved" 
     press(start_game(), "{make_sweep}kLast\r", "Saved “Last”")
   })
 }
+
+test "a question or a name outlasts a window that's too small, and n does nothing there"
+    with scenarios {
+  (keys, words) = each(
+    ("\r\t qq", "Quit, and lose"),
+    ("\r\t mkMi", "Type a name: Mi_"),
+    ("\r\t mkMine\r", "Not saved"),
+  )
+  scenarios.run(main.main, autostart: false, () => {
+    game = start_game("--puzzles no/x")
+    before = screen_after(game, keys)
+    expect before.contains(words)
+    game.resize(79, 24)
+    press(game, "", "at least 80 by 24")
+    _ = screen_after(game, "n")
+    game.resize(80, 24)
+    expect screen_after(game, "") == before
+  })
+}
+
+const old_line = sweep_line.replace("One", "Old")
+const mine_line = sweep_line.replace("One", "Mine")
+
+test "y saves after the lines of a file that's been mended, which the next game lists"
+    with scenarios {
+  scenarios.run(main.main, autostart: false, () => {
+    game = start_game()
+    write_file("puzzles", "nonsense")
+    press(game, "\r\t mkMine\r", "Not saved: line 1 of the file is damaged.")
+    write_file("puzzles", old_line)
+    menu = screen_after(game, "y")
+    expect menu.contains("13  Mine") and not menu.contains("Old")
+    expect read_file("puzzles") == "{old_line}\n{mine_line}\n"
+
+    next = screen_after(start_game(), end_key)
+    expect next.contains("13  Old") and next.contains("14  Mine")
+  })
+}
+
+test "a save goes through a symbolic link, and keeps every byte that was there" with scenarios {
+  scenarios.run(main.main, autostart: false, () => {
+    before = "\u{feff}{old_line}\r\n"
+    write_file("real", before)
+    scenarios.main_host().run_function(() => file_details.make_symlink("real", "link"))
+    press(start_game("--puzzles link"), "\r\t mkMine\r", "14  Mine")
+    expect scenarios.main_host().run_function(() => file_details.link_target("link"))
+      == "real".bytes
+    expect scenarios.read_file_bytes("real") == concat([before, mine_line, "\n"])
+  })
+}
+
+test "a folder in place of the file stops the game from starting, and stays empty" with scenarios {
+  scenarios.run(main.main, autostart: false, () => {
+    scenarios.main_host().run_function(() => io.make_folders("day"))
+    ended = scenarios.run_command("--puzzles day", has_terminal: true)
+    expect ended.exit_code == 1
+    expect (ended.stdout + ended.stderr).trim()
+      == `local-rule: can't read the puzzles: "day": it's a folder`
+    expect scenarios.main_host().run_function(() => io.list_names("day")).is_empty()
+  })
+}

@@ -651,3 +651,9 @@ test "a key or a double click only closes the help" {
   _ = player.press("?")
   expect player.click(8, 14) == before and player.click(8, 14) == before
 }
+
+test "a paste does nothing in the menu, a level, the playground or the workshop" {
+  var player = Player.at_menu()
+  before = player.press(each("", "\r", "\rw", "\rm"))
+  expect player.press("\x1b[200~ q\r\x1b[201~") == before and not player.session.has_quit()
+}
