@@ -1,19 +1,15 @@
 // What each key and click does.
-import io
-import tasks
 import extra/term_ui as ui
 import extra/tui { Event, Key }
 import ./app { App }
 import ./cursor { Motion }
 import ./layout
-import ./level { Level }
-import ./puzzle { Command, Puzzle }
-import ./puzzle_file { Held }
-import ./puzzle_text { BadLine }
+import ./puzzle { Command }
+import ./puzzle_file
+import ./saving { has_held_on, has_same_workshop }
 import ./workshop
 
 const double_click_time = 500ms
-const time_between_tries = 20ms
 
 // The next game would be the same as this one: no edit, no tick, and no puzzle that's only here.
 spec fn has_nothing_to_lose(game: App) -> Bool {
@@ -28,25 +24,6 @@ spec fn is_warning(game: App) -> Bool {
     :workshop(shop) => shop.question is some(:lose_changes | :not_saved(_, _))
     else => false
   }
-}
-
-// The puzzle whose save is waiting, or has failed.
-spec fn unsaved_puzzle(game: App) -> Level? {
-  :workshop(shop) = game.screen else return none
-  some(:waiting(made, _) | :not_saved(made, _)) = shop.question else return none
-  made
-}
-
-// If there was such a puzzle, it's now in the menu or still on offer, exactly as it was.
-spec fn has_held_on(before: App, after: App) -> Bool {
-  made = unsaved_puzzle(before) else return true
-  after.puzzles == before.puzzles + [Puzzle.new(made)] or unsaved_puzzle(after) == made
-}
-
-// If the workshop is still open, it has the same draft, undos and selection.
-spec fn has_same_workshop(before: App, after: App) -> Bool {
-  (:workshop(was), :workshop(now)) = (before.screen, after.screen) else return true
-  now.draft == was.draft and now.earlier == was.earlier and now.cursor == was.cursor
 }
 
 // Returns false if the event means nothing here. `corner` is where the stage is on the terminal.
@@ -287,7 +264,7 @@ fn answer_key(edit game: App, key: Key) -> Bool {
   match (copy shop.question, key) {
     (some(:waiting(_, _)), _) => return false
     (some(:lose_changes), :char('y')) => game.screen = :puzzle
-    (some(:not_saved(made, _)), :char('y')) => begin_saving(edit game, made)
+    (some(:not_saved(made, _)), :char('y')) => saving.begin(edit game, made)
     (_, :char('n') | :escape) => shop.dismiss()
     else => return false
   }
@@ -309,49 +286,11 @@ fn naming_key(edit game: App, key: Key) -> Bool {
     :char(char) => shop.type_char(char)
     :backspace => shop.erase_char()
     :escape => shop.dismiss()
-    :enter => if shop.finish_naming() is some(made) { begin_saving(edit game, made) }
+    :enter => if shop.finish_naming() is some(made) { saving.begin(edit game, made) }
     else => return false
   }
 
   true
-}
-
-fn begin_saving(edit game: App, made: Level) {
-  save_and_keep(edit game, made, deadline: ui.elapsed() + puzzle_file.max_wait)
-}
-
-// A save waits between events, and not inside one. Otherwise the keys that were pressed meanwhile
-// would pile up, and could answer "Not saved" before it's been seen.
-pub fn continue_saving(edit game: App) {
-  claim game.puzzles.starts_with(old game.puzzles) and has_held_on(old game, game)
-  claim has_same_workshop(old game, game)
-  claim before App.keep(_, kept) {
-    old game.file is none or puzzle_file.add(kept: kept) returned _
-  }
-
-  :workshop(shop) = game.screen else return
-  some(:waiting(made, deadline)) = shop.question else return
-  if ui.every("save", time_between_tries) { save_and_keep(edit game, made, deadline) }
-}
-
-fn save_and_keep(edit game: App, made: Level, deadline: Duration) {
-  if game.file is some(path) {
-    // A panic would take this event back, and a save that was waiting would then run a second time.
-    tasks.isolated(() => puzzle_file.add(path, made)) catch e {
-      :workshop(shop) = edit game.screen else panic("the workshop isn't open")
-      shop.question = match e {
-        Held(_) if ui.elapsed() < deadline => :waiting(made, deadline)
-        Held(_) => :not_saved(made, "it's busy")
-        io.Error(failure) => :not_saved(made, "{failure.reason}")
-        BadLine(bad) => :not_saved(made, "line {bad.number} of the file is damaged")
-        tasks.StopReport(_) => :not_saved(made, "a bug stopped the save")
-      }
-
-      return
-    }
-  }
-
-  game.keep(made)
 }
 
 fn workshop_click(edit game: App, column: Int, row: Int) {

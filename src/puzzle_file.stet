@@ -3,8 +3,8 @@ import io
 import ./level { Level }
 import ./puzzle_text
 
-// How long a save may wait for another game's.
-pub const max_wait = 5s
+// A save that has already replaced the file may wait this long to get it again, and sync it.
+const max_wait_to_finish = 5s
 
 // Another game is saving. Nothing was written, so it's safe to try again.
 pub data Held {}
@@ -46,7 +46,7 @@ pub fn add(path: Path, kept: Level) {
     // The last sync can fail when the new file is already in place. Taking the line out again might
     // remove another game's that looks the same, so finish the save instead.
     wanted = proposed else fail failure
-    io.update(path, wait: max_wait, contents => {
+    io.update(path, wait: max_wait_to_finish, contents => {
       if contents is some(found) and found.starts_with(wanted) { return copy found }
       fail failure
     })

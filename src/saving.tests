@@ -4,7 +4,6 @@ import io
 import extra/tui { Frame }
 import server/scenarios { HostProcess, becomes_true, read_file, start_command, write_file }
 import ./main
-import ./puzzle_text
 import ./rule
 import ./screen_reader { Screen }
 

@@ -9,11 +9,13 @@ import ./menu_view
 import ./paint
 import ./playground_view
 import ./puzzle_view
+import ./saving
 import ./workshop_view
 
-// This runs again after every event, so change the state only inside a handler.
+// This runs again after every event, so change the state only inside a handler. There are two: one
+// for the timer of a save that's waiting, which runs in a window of any size, and one for events.
 pub fn show(edit game: App, has_colors: Bool) {
-  controls.continue_saving(edit game)
+  if saving.is_due(game) { saving.resume(edit game) }
   ui.with_size((columns, rows) => {
     if columns < layout.columns or rows < layout.rows { return ask_for_room() }
 
