@@ -1,6 +1,7 @@
 // The whole game's state. Each level keeps its table while the player visits the others.
 import ./level { Level }
 import ./levels
+import ./naming { Naming }
 import ./playground { Playground }
 import ./puzzle { Command, Puzzle }
 import ./rule { Rule }
@@ -8,15 +9,33 @@ import ./workshop { Workshop }
 
 pub type Screen = menu | puzzle | playground(Playground) | workshop(Workshop)
 
+// Each is answered by y, or else by n or Esc.
+pub type Question = quit | leave_workshop | save_again(made: Level, reason: Text)
+
+// What gets the visitor's keys and clicks: the screen, or something that's in front of it.
+pub type Focus =
+  | screen
+  | help
+  | question(Question)
+  | naming(Naming)
+  // Another game has the file, and the save fails if that lasts to the deadline.
+  | waiting_save(made: Level, deadline: Duration)
+
+fn Focus.belongs_on(self, screen: Screen) -> Bool {
+  match self {
+    :screen | :help => true
+    :question(:quit) => screen is :menu
+    :question(:leave_workshop | :save_again(_, _)) | :naming(_) | :waiting_save(_, _) =>
+      screen is :workshop(_)
+  }
+}
+
 pub type App {
   pub readonly puzzles: List<Puzzle>,
   // The level that's being played, or that's highlighted in the menu.
   pub readonly current: Size = 0,
   pub screen: Screen = :menu,
-  // The list of keys covers that screen.
-  pub shows_help: Bool = false,
-  // The menu is asking whether to quit, and keys only answer that.
-  pub asks_to_quit: Bool = false,
+  pub focus: Focus = :screen,
   // Kept puzzles are saved here.
   pub readonly file: Path? = none,
   // What was found at the start to stop every save, until one succeeds.
@@ -25,7 +44,7 @@ pub type App {
   pub readonly just_kept: Size? = none,
   // This is counted from the program's start.
   pub ignores_clicks_until: Duration = 0s,
-} where current < puzzles.size
+} where current < puzzles.size and focus.belongs_on(screen)
 
 // The puzzles that visitors have kept follow the game's own.
 pub fn App.new(
@@ -37,6 +56,11 @@ pub fn App.new(
 }
 
 pub fn App.puzzle(self) -> read Puzzle { @puzzles[@current] }
+
+pub fn App.workshop(self) -> edit Workshop {
+  :workshop(shop) = edit @screen else panic("the workshop isn't open")
+  shop
+}
 
 // Whether ending the game would lose an edit, a tick or a kept puzzle.
 pub fn App.has_work(self) -> Bool {
@@ -65,6 +89,11 @@ pub fn App.open_workshop(edit self) {
   @just_kept = none
 }
 
+pub fn App.leave_workshop(edit self) {
+  @screen = :puzzle
+  @focus = :screen
+}
+
 // Adds a visitor's puzzle after all the others, and shows it in the menu.
 pub fn App.keep(edit self, take made: Level) {
   claim @puzzles == old @puzzles + [Puzzle.new(made)]
@@ -75,6 +104,7 @@ pub fn App.keep(edit self, take made: Level) {
   @just_kept = @current
   @why_unsavable = none
   @screen = :menu
+  @focus = :screen
 }
 
 // The first level follows the last.

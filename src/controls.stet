@@ -1,9 +1,10 @@
 // What each key and click does.
 import extra/term_ui as ui
 import extra/tui { Event, Key }
-import ./app { App }
+import ./app { App, Question }
 import ./cursor { Motion }
 import ./layout
+import ./naming { Naming }
 import ./puzzle { Command }
 import ./puzzle_file
 import ./saving { has_held_on, has_same_workshop }
@@ -15,15 +16,6 @@ const double_click_time = 500ms
 spec fn has_nothing_to_lose(game: App) -> Bool {
   (game.file is not none or game.puzzles.size <= 12)
     and every listed in game.puzzles { listed.attempt.edits_used() == 0 and not listed.was_won }
-}
-
-// The screen is telling the visitor that they may lose work.
-spec fn is_warning(game: App) -> Bool {
-  match game.screen {
-    :menu => game.asks_to_quit
-    :workshop(shop) => shop.question is some(:lose_changes | :not_saved(_, _))
-    else => false
-  }
 }
 
 // Returns false if the event means nothing here. `corner` is where the stage is on the terminal.
@@ -44,31 +36,29 @@ pub fn handle(edit game: App, event: Event, corner: (Int, Int)) -> Bool {
   // On every screen, it takes a question and a y to end a game that has something to lose.
   claim before ui.quit() {
     has_nothing_to_lose(old game)
-      or (old game.asks_to_quit and event is :key(:char('y' | 'Y'), :plain))
+      or (old game.focus is :question(:quit) and event is :key(:char('y' | 'Y'), :plain))
   }
 
-  // Until a warning is answered, no other key, click or paste changes anything.
-  claim if is_warning(old game)
+  // Until a question is answered, no other key, click or paste changes anything.
+  claim if old game.focus is :question(_)
       and event is not :key(:char('y' | 'Y' | 'n' | 'N') | :escape, :plain) {
     identical(game, old game)
   }
 
   // While a save waits, not even an answer does.
-  claim if old game.screen is :workshop(shop) and shop.question is some(:waiting(_, _)) {
-    game.screen == old game.screen
-  }
+  claim if old game.focus is :waiting_save(_, _) { identical(game, old game) }
 
   // Only n or Esc gives up on a save, and the workshop is then as the visitor left it.
   claim has_held_on(old game, game) or event is :key(:char('n' | 'N') | :escape, :plain)
-  claim if is_asking(old game) { has_same_workshop(old game, game) }
+  claim if old game.focus is not :screen { has_same_workshop(old game, game) }
 
   match event {
     :key(pressed, :plain) => handle_key(edit game, pressed)
     // Some terminals send this for Backspace.
     :key(:char('h'), :ctrl) => handle_key(edit game, :backspace)
-    :paste(text) if is_naming(game) => {
-      :workshop(shop) = edit game.screen else panic("the workshop isn't open")
-      for char in text.chars { shop.type_char(char) }
+    :paste(text) => {
+      :naming(naming) = edit game.focus else return false
+      for char in text.chars { naming.type_char(char) }
       true
     }
     :mouse(mouse) if mouse.act == :press(:left) => {
@@ -76,7 +66,7 @@ pub fn handle(edit game: App, event: Event, corner: (Int, Int)) -> Bool {
       true
     }
     :mouse(mouse) if mouse.act is :scroll_up | :scroll_down => {
-      is_in_menu = game.screen is :menu and not game.shows_help and not game.asks_to_quit
+      is_in_menu = game.screen is :menu and game.focus is :screen
       if is_in_menu {
         game.scroll(if mouse.act == :scroll_up { -1 } else { 1 })
       }
@@ -88,31 +78,30 @@ pub fn handle(edit game: App, event: Event, corner: (Int, Int)) -> Bool {
 }
 
 fn handle_key(edit game: App, pressed: Key) -> Bool {
-  if is_naming(game) { return naming_key(edit game, pressed) }
-
   // Caps Lock mustn't make the game seem dead.
   key: Key = if pressed is :char(letter) { :char(letter.lower_ascii()) } else { pressed }
-  if game.asks_to_quit { return quitting_key(edit game, key) }
-  if is_asking(game) { return answer_key(edit game, key) }
-
-  if game.shows_help or key == :char('?') {
-    game.shows_help = not game.shows_help
-    return true
+  match game.focus {
+    :screen if key == :char('?') => game.focus = :help
+    :screen => return match game.screen {
+      :menu => menu_key(edit game, key)
+      :puzzle => puzzle_key(edit game, key)
+      :playground(_) => playground_key(edit game, key)
+      :workshop(_) => workshop_key(edit game, key)
+    }
+    :help => game.focus = :screen
+    :question(asked) => return answer_key(edit game, asked, key)
+    :naming(_) => return naming_key(edit game, pressed)
+    :waiting_save(_, _) => return false
   }
 
-  match game.screen {
-    :menu => menu_key(edit game, key)
-    :puzzle => puzzle_key(edit game, key)
-    :playground(_) => playground_key(edit game, key)
-    :workshop(_) => workshop_key(edit game, key)
-  }
+  true
 }
 
 fn handle_click(edit game: App, column: Int, row: Int) {
-  if is_asking(game) or ui.elapsed() < game.ignores_clicks_until { return }
+  if game.focus is not :screen | :help or ui.elapsed() < game.ignores_clicks_until { return }
   match game.screen {
-    _ if game.shows_help => {
-      game.shows_help = false
+    _ if game.focus is :help => {
+      game.focus = :screen
       ignore_double_click(edit game)
     }
     :menu => menu_click(edit game, column, row)
@@ -120,6 +109,36 @@ fn handle_click(edit game: App, column: Int, row: Int) {
     :playground(_) => playground_click(edit game, column, row)
     :workshop(_) => workshop_click(edit game, column, row)
   }
+}
+
+// Only its answers end a question, so that one key too many can't lose the visitor's work.
+fn answer_key(edit game: App, asked: Question, key: Key) -> Bool {
+  match key {
+    :char('y') => match asked {
+      :quit => ui.quit()
+      :leave_workshop => game.leave_workshop()
+      :save_again(made, _) => saving.begin(edit game, made)
+    }
+    :char('n') | :escape => game.focus = :screen
+    else => return false
+  }
+
+  true
+}
+
+fn naming_key(edit game: App, key: Key) -> Bool {
+  :naming(naming) = edit game.focus else panic("no name is being asked for")
+  match key {
+    :char(char) => naming.type_char(char)
+    :backspace => naming.erase_char()
+    :escape => game.focus = :screen
+    :enter => if naming.finish() is some(name) {
+      saving.begin(edit game, game.workshop().to_level(name))
+    }
+    else => return false
+  }
+
+  true
 }
 
 fn menu_key(edit game: App, key: Key) -> Bool {
@@ -131,18 +150,8 @@ fn menu_key(edit game: App, key: Key) -> Bool {
     :end => game.scroll(game.puzzles.size)
     :home => game.scroll(-game.puzzles.size)
     :enter | :char(' ') => game.screen = :puzzle
-    :char('q') if game.has_work() => game.asks_to_quit = true
+    :char('q') if game.has_work() => game.focus = :question(:quit)
     :char('q') => ui.quit()
-    else => return false
-  }
-
-  true
-}
-
-fn quitting_key(edit game: App, key: Key) -> Bool {
-  match key {
-    :char('y') => ui.quit()
-    :char('n') | :escape => game.asks_to_quit = false
     else => return false
   }
 
@@ -233,11 +242,14 @@ fn playground_click(edit game: App, column: Int, row: Int) {
 }
 
 fn workshop_key(edit game: App, key: Key) -> Bool {
-  :workshop(shop) = edit game.screen else panic("the workshop isn't open")
+  edit shop = game.workshop()
   match key {
-    :char('q') | :escape if shop.has_changes() => shop.question = :lose_changes
-    :char('q') | :escape => game.screen = :puzzle
-    :char('k') => shop.begin_keeping()
+    :char('q') | :escape if shop.has_changes() => {
+      shop.clear_notice()
+      game.focus = :question(:leave_workshop)
+    }
+    :char('q') | :escape => game.leave_workshop()
+    :char('k') => if shop.begin_keeping() { game.focus = :naming(Naming.new()) }
     else => shop.apply(workshop_command(key) else return false)
   }
 
@@ -258,43 +270,8 @@ fn workshop_command(key: Key) -> workshop.Command? {
   }
 }
 
-// Only its answers end a question, so that one key too many can't lose the visitor's work.
-fn answer_key(edit game: App, key: Key) -> Bool {
-  :workshop(shop) = edit game.screen else panic("the workshop isn't open")
-  match (copy shop.question, key) {
-    (some(:waiting(_, _)), _) => return false
-    (some(:lose_changes), :char('y')) => game.screen = :puzzle
-    (some(:not_saved(made, _)), :char('y')) => saving.begin(edit game, made)
-    (_, :char('n') | :escape) => shop.dismiss()
-    else => return false
-  }
-
-  true
-}
-
-fn is_asking(game: App) -> Bool {
-  game.asks_to_quit or (game.screen is :workshop(shop) and shop.question is not none)
-}
-
-fn is_naming(game: App) -> Bool {
-  game.screen is :workshop(shop) and shop.question is some(:name(_))
-}
-
-fn naming_key(edit game: App, key: Key) -> Bool {
-  :workshop(shop) = edit game.screen else panic("the workshop isn't open")
-  match key {
-    :char(char) => shop.type_char(char)
-    :backspace => shop.erase_char()
-    :escape => shop.dismiss()
-    :enter => if shop.finish_naming() is some(made) { saving.begin(edit game, made) }
-    else => return false
-  }
-
-  true
-}
-
 fn workshop_click(edit game: App, column: Int, row: Int) {
-  :workshop(shop) = edit game.screen else panic("the workshop isn't open")
+  edit shop = game.workshop()
   if layout.entry_at(shop.draft.board.palette, column, row) is some(entry) {
     shop.apply(:go(:select_entry(entry)))
     if layout.is_result_column(column) { shop.apply(:change) }

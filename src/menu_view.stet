@@ -3,6 +3,7 @@ import extra/tui { Frame, Run, Style }
 import ./app { App }
 import ./layout
 import ./paint
+import ./prompt_view
 import ./rule { Rule }
 
 const instructions = "Each cell looks at itself and its two neighbors, and a small table gives its"
@@ -31,9 +32,8 @@ pub fn draw(edit frame: Frame, game: App) {
   paint.picture(edit frame, picture_column, layout.menu_row, picture)
 
   draw_list(edit frame, game)
-  if game.asks_to_quit {
-    paint.status(edit frame, "Quit, and lose everything that isn't saved?", paint.bad)
-    paint.key_help(edit frame, [("y", "quit"), ("n or Esc", "stay")])
+  if game.focus is :question(asked) {
+    prompt_view.draw_question(edit frame, asked)
   } else {
     draw_status(edit frame, game)
   }

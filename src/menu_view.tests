@@ -94,7 +94,7 @@ fn wanted_words(game: App, solved: Size, news: Str) -> Text {
   if end < count { parts.push("↓ {count - end} more") }
   keys = "↑↓ choose Enter play q quit ? all keys"
   parts.push(
-    if game.asks_to_quit {
+    if game.focus is :question(:quit) {
       "Quit, and lose everything that isn't saved? y quit n or Esc stay"
     } else if solved == count {
       "You've solved all {count} levels. Well done! {keys}"
@@ -130,11 +130,12 @@ test "every mix of the menu's messages can be read whole, and so can the list" {
     "Kept “{made.title}” until the game ends."
   }
 
+  game.screen = :menu
   last = game.puzzles.size - 1
   for highlighted in [0, last / 2, last] {
     game.scroll(highlighted - game.current)
-    for asks_to_quit in [false, true] {
-      game.asks_to_quit = asks_to_quit
+    for focus in [app.Focus.screen, :question(:quit)] {
+      game.focus = focus
       shown_news = if has_kept and highlighted == last { news } else { "" }
       expect words_on(game) == wanted_words(game, solved, shown_news)
     }

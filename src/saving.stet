@@ -17,9 +17,10 @@ const time_between_tries = 20ms
 
 // The puzzle whose save is waiting, or has failed.
 spec fn unsaved_puzzle(game: App) -> Level? {
-  :workshop(shop) = game.screen else return none
-  some(:waiting(made, _) | :not_saved(made, _)) = shop.question else return none
-  made
+  match game.focus {
+    :waiting_save(made, _) | :question(:save_again(made, _)) => made
+    else => none
+  }
 }
 
 // If there was such a puzzle, it's now in the menu or still on offer, exactly as it was.
@@ -41,9 +42,7 @@ pub fn begin(edit game: App, made: Level) {
 // A save waits on this timer, and not inside an event. Otherwise the keys that were pressed
 // meanwhile would pile up, and could answer "Not saved" before it's been seen.
 pub fn is_due(game: App) -> Bool {
-  game.screen is :workshop(shop)
-    and shop.question is some(:waiting(_, _))
-    and ui.every("save", time_between_tries)
+  game.focus is :waiting_save(_, _) and ui.every("save", time_between_tries)
 }
 
 pub fn resume(edit game: App) {
@@ -53,23 +52,25 @@ pub fn resume(edit game: App) {
     old game.file is none or puzzle_file.add(kept: kept) returned _
   }
 
-  :workshop(shop) = game.screen else return
-  if shop.question is some(:waiting(made, deadline)) { try_once(edit game, made, deadline) }
+  if game.focus is :waiting_save(made, deadline) { try_once(edit game, made, deadline) }
 }
 
 fn try_once(edit game: App, made: Level, deadline: Duration) {
   if game.file is some(path) {
     // A panic would take this event back, and a save that was waiting would then run a second time.
     tasks.isolated(() => puzzle_file.add(path, made)) catch e {
-      :workshop(shop) = edit game.screen else panic("the workshop isn't open")
-      shop.question = match e {
-        Held(_) if ui.elapsed() < deadline => :waiting(made, deadline)
-        Held(_) => :not_saved(made, "it's busy")
-        io.Error(failure) => :not_saved(made, "{failure.reason}")
-        BadLine(bad) => :not_saved(made, "line {bad.number} of the file is damaged")
-        tasks.StopReport(_) => :not_saved(made, "a bug stopped the save")
+      reason: Text = match e {
+        Held(_) if ui.elapsed() < deadline => {
+          game.focus = :waiting_save(made, deadline)
+          return
+        }
+        Held(_) => "it's busy"
+        io.Error(failure) => "{failure.reason}"
+        BadLine(bad) => "line {bad.number} of the file is damaged"
+        tasks.StopReport(_) => "a bug stopped the save"
       }
 
+      game.focus = :question(:save_again(made, reason))
       return
     }
   }

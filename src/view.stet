@@ -40,11 +40,11 @@ fn ask_for_room() {
 fn stage(game: App, has_colors: Bool) -> Frame {
   var frame = paint.blank((layout.columns, layout.rows))
   match game.screen {
-    _ if game.shows_help => help_view.draw(edit frame, game.screen)
+    _ if game.focus is :help => help_view.draw(edit frame, game.screen)
     :menu => menu_view.draw(edit frame, game)
     :puzzle => puzzle_view.draw(edit frame, game.puzzle(), game.current + 1, has_colors)
     :playground(shown) => playground_view.draw(edit frame, shown, has_colors)
-    :workshop(shown) => workshop_view.draw(edit frame, shown, has_colors)
+    :workshop(shown) => workshop_view.draw(edit frame, shown, game.focus, has_colors)
   }
 
   frame

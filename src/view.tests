@@ -200,7 +200,7 @@ test "no keys or clicks break the game" (level_choice: u8, actions: Actions) {
     }
 
     if player.session.has_quit() { return }
-    if player.game.screen is :puzzle and not player.game.shows_help {
+    if player.game.screen is :puzzle and player.game.focus is not :help {
       // The stars, the verdicts and the banner all tell the same story.
       attempt = player.game.puzzle().attempt
       expect screen.count("*") == attempt.edits_used() <= attempt.level.allowance

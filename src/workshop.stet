@@ -25,15 +25,6 @@ pub type Notice =
   | begins_here
   | already_begins_here
   | already_won
-  | bad_name
-
-// While one is being asked, keys only answer it.
-pub type Question =
-  | lose_changes
-  | name(typed: Text)
-  // Another game has the file. No key answers this, and the save fails if it lasts to the deadline.
-  | waiting(made: Level, deadline: Duration)
-  | not_saved(made: Level, reason: Text)
 
 pub type Workshop {
   pub readonly draft: Draft,
@@ -41,7 +32,6 @@ pub type Workshop {
   pub readonly earlier: List<Draft> = [],
   pub readonly cursor: Cursor,
   pub readonly notice: Notice? = none,
-  pub question: Question? = none,
 }
   claim @cursor.is_on(@draft.board)
   // Nothing takes the examples past their limits, and that includes undoing.
@@ -219,66 +209,25 @@ fn nearest_cell(shown: Board, spot: Spot) -> Spot {
   Spot { ..spot, step: min(spot.step, seed.steps), column: min(spot.column, seed.start.size - 1) }
 }
 
-// Asks for a name, unless the puzzle would be won before it's touched.
-pub fn Workshop.begin_keeping(edit self) {
-  claim is_untouched(old self, self)
-  claim if design.is_already_won(@draft) {
-    @notice == :already_won and @question == old @question
-  } else {
-    @question == :name("")
-  }
-
-  if design.is_already_won(@draft) {
-    @notice = :already_won
-  } else {
-    @notice = none
-    @question = :name("")
-  }
-}
-
-pub fn Workshop.dismiss(edit self) {
+pub fn Workshop.clear_notice(edit self) {
   claim is_untouched(old self, self)
 
   @notice = none
-  @question = none
 }
 
-fn Workshop.typed(self) -> Text {
-  some(:name(typed)) = @question else panic("no name is being asked for")
-  typed
-}
-
-// Spaces at the start are dropped at once, so that they take none of the name's room.
-pub fn Workshop.type_char(edit self, char: Char) {
+// Returns false, and tells the visitor why, if the puzzle would be won before it's touched.
+pub fn Workshop.begin_keeping(edit self) -> Bool {
   claim is_untouched(old self, self)
+  claim result == not design.is_already_won(@draft)
+  claim result or @notice == :already_won
 
-  typed = @typed()
-  if not design.is_printable(char) or typed.size == design.max_name_size {
-    @notice = :bad_name
-  } else {
-    @notice = none
-    @question = :name("{typed}{char}".trim_start())
-  }
+  is_won = design.is_already_won(@draft)
+  @notice = if is_won { :already_won } else { none }
+  not is_won
 }
 
-pub fn Workshop.erase_char(edit self) {
-  claim is_untouched(old self, self)
-
-  var typed = @typed()
-  _ = typed.pop()
-  @notice = none
-  @question = :name(typed)
-}
-
-// Returns the puzzle, under the name that's been typed. Returns none if that's blank.
-pub fn Workshop.finish_naming(edit self) -> Level? {
-  claim is_untouched(old self, self)
-  claim if result is some(kept) { design.is_made_from(kept, @draft) }
-
-  name = Name.of(@typed().trim()) else {
-    @notice = :bad_name
-    return none
-  }
+pub fn Workshop.to_level(self, name: Name) -> Level {
+  claim design.is_made_from(result, @draft)
 
   design.to_level(@draft, name)
 }

@@ -1,17 +1,19 @@
-// Draws the workshop: a board with no goals, and any question that's being asked.
+// Draws the workshop: a board with no goals.
 import extra/tui { Frame, Run }
+import ./app { Focus }
 import ./board { Spot }
 import ./board_view
 import ./design
 import ./layout
 import ./paint
+import ./prompt_view
 import ./rule { Rule }
 import ./workshop { Notice, Workshop }
 
 const invitation = "Change the table and the starting cells. For the ► example, + and - change its"
   + " steps, and ] and [ its width. Then k keeps the last rows as a puzzle's goals."
 
-pub fn draw(edit frame: Frame, shown: Workshop, has_colors: Bool) {
+pub fn draw(edit frame: Frame, shown: Workshop, focus: Focus, has_colors: Bool) {
   draw_header(edit frame, shown)
   board_view.draw(
     edit frame,
@@ -25,19 +27,11 @@ pub fn draw(edit frame: Frame, shown: Workshop, has_colors: Bool) {
   (left, _) = layout.cell_position(shown.draft.board.seeds, marked)
   frame.put(left - 1, layout.heading_row, "►start", paint.strong)
 
-  match shown.question {
-    none => draw_status(edit frame, shown)
-    some(:lose_changes) => {
-      paint.status(edit frame, "Leave the workshop, and lose your changes?", paint.bad)
-      paint.key_help(edit frame, [("y", "leave"), ("n or Esc", "stay")])
-    }
-    some(:name(typed)) => draw_naming(edit frame, shown, typed)
-    some(:waiting(_, _)) =>
-      paint.status(edit frame, "Waiting for another game to finish saving.", paint.plain)
-    some(:not_saved(_, reason)) => {
-      paint.status(edit frame, "Not saved: {reason}.", paint.bad)
-      paint.key_help(edit frame, [("y", "try again"), ("n or Esc", "back to the workshop")])
-    }
+  match focus {
+    :screen | :help => draw_status(edit frame, shown)
+    :question(asked) => prompt_view.draw_question(edit frame, asked)
+    :naming(naming) => prompt_view.draw_naming(edit frame, naming)
+    :waiting_save(_, _) => prompt_view.draw_wait(edit frame)
   }
 }
 
@@ -61,7 +55,6 @@ fn notice_text(notice: Notice, shown: Workshop) -> Text {
     :already_won if shown.draft.starting_rule != Rule.still() =>
       "Not kept: the starting table gives these last rows, so it would already win."
     :already_won => "Not kept: every row ends as it starts, so the puzzle would already be won."
-    :bad_name => "Use 1 to {design.max_name_size} printable ASCII characters."
   }
 }
 
@@ -84,20 +77,5 @@ fn draw_status(edit frame: Frame, shown: Workshop) {
     ("k", "keep"),
     ("q", "back"),
     ("?", "all keys"),
-  ])
-}
-
-fn draw_naming(edit frame: Frame, shown: Workshop, typed: Str) {
-  room = "{typed}_".pad_end(design.max_name_size + 3)
-  frame.put_row(1, layout.status_row, [
-    Run { text: "Type a name: ", style: paint.good },
-    Run { text: room, style: paint.strong },
-    Run { text: shown.notice.map(told => notice_text(told, shown)) else "", style: paint.bad },
-  ])
-
-  paint.key_help(edit frame, [
-    ("Enter", "keep"),
-    ("Backspace", "erase"),
-    ("Esc", "back to the workshop"),
   ])
 }

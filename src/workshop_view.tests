@@ -95,6 +95,13 @@ test "leaving asks first if there are changes, and only y loses them" {
   expect player.press(each("qy", "QY", "uq")) == level
 }
 
+test "staying in the workshop clears the notice that was showing before the question" {
+  var player = Player.new()
+  changed = player.press("m ")
+  expect player.press("]").contains("at most 30 cells")
+  expect player.press("qn") == changed
+}
+
 const workshop_keys: List<Text> =
   [up, down, right, left, backspace] + "\t \rub+-[[]]".char_list().map(key => "{key}")
 
@@ -225,8 +232,7 @@ test "every reason for a failed save can be read whole, with the answers" {
   _ = player.press("m")
   made = design.to_level(samples.level_draft("Dust", ".G.>."), "Mine")
   for reason in FsError.all {
-    :workshop(shop) = edit player.game.screen else panic("the workshop isn't open")
-    shop.question = :not_saved(made, "{reason}")
+    player.game.focus = :question(:save_again(made, "{reason}"))
     lines = player.look().lines()
     expect lines[22] == " Not saved: {reason}."
     expect lines[23] == " y try again  n or Esc back to the workshop"
