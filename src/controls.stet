@@ -3,12 +3,14 @@ import extra/term_ui as ui
 import extra/tui { Event, Key }
 import ./app { App, Question }
 import ./cursor { Motion }
+import ./input { Input }
 import ./layout
 import ./naming { Naming }
+import ./playground { Playground }
 import ./puzzle { Command }
 import ./puzzle_file
 import ./saving { has_held_on, has_same_workshop }
-import ./workshop
+import ./workshop { Workshop }
 
 const double_click_time = 500ms
 
@@ -18,7 +20,8 @@ spec fn has_nothing_to_lose(game: App) -> Bool {
     and every listed in game.puzzles { listed.attempt.edits_used() == 0 and not listed.was_won }
 }
 
-// Returns false if the event means nothing here. `corner` is where the stage is on the terminal.
+// Gives the event to whatever has the focus. Returns false if it's not for the game, as Ctrl-C
+// isn't. `corner` is where the stage is on the terminal.
 pub fn handle(edit game: App, event: Event, corner: (Int, Int)) -> Bool {
   // No level is ever removed, and only the workshop adds one.
   claim 0 <= game.puzzles.size - (old game.puzzles).size <= Int(old game.screen is :workshop(_))
@@ -52,110 +55,74 @@ pub fn handle(edit game: App, event: Event, corner: (Int, Int)) -> Bool {
   claim has_held_on(old game, game) or event is :key(:char('n' | 'N') | :escape, :plain)
   claim if old game.focus is not :screen { has_same_workshop(old game, game) }
 
-  match event {
-    :key(pressed, :plain) => handle_key(edit game, pressed)
-    // Some terminals send this for Backspace.
-    :key(:char('h'), :ctrl) => handle_key(edit game, :backspace)
-    :paste(text) => {
-      :naming(naming) = edit game.focus else return false
-      for char in text.chars { naming.type_char(char) }
-      true
-    }
-    :mouse(mouse) if mouse.act == :press(:left) => {
-      handle_click(edit game, mouse.column - corner.0, mouse.row - corner.1)
-      true
-    }
-    :mouse(mouse) if mouse.act is :scroll_up | :scroll_down => {
-      is_in_menu = game.screen is :menu and game.focus is :screen
-      if is_in_menu {
-        game.scroll(if mouse.act == :scroll_up { -1 } else { 1 })
-      }
+  exact = input.from_event(event, corner) else return false
+  given = exact.in_lower_case()
+  if given is :click(_, _) and ui.elapsed() < game.ignores_clicks_until { return true }
 
-      is_in_menu
-    }
-    else => false
-  }
-}
-
-fn handle_key(edit game: App, pressed: Key) -> Bool {
-  // Caps Lock mustn't make the game seem dead.
-  key: Key = if pressed is :char(letter) { :char(letter.lower_ascii()) } else { pressed }
   match game.focus {
-    :screen if key == :char('?') => game.focus = :help
-    :screen => return match game.screen {
-      :menu => menu_key(edit game, key)
-      :puzzle => puzzle_key(edit game, key)
-      :playground(_) => playground_key(edit game, key)
-      :workshop(_) => workshop_key(edit game, key)
+    :screen if given is :key(:char('?')) => game.focus = :help
+    :screen => match game.screen {
+      :menu => in_menu(edit game, given)
+      :puzzle => in_level(edit game, given)
+      :playground(_) => in_playground(edit game, given)
+      :workshop(_) => in_workshop(edit game, given)
     }
-    :help => game.focus = :screen
-    :question(asked) => return answer_key(edit game, asked, key)
-    :naming(_) => return naming_key(edit game, pressed)
-    :waiting_save(_, _) => return false
+    :help => in_help(edit game, given)
+    :question(asked) => in_question(edit game, asked, given)
+    :naming(_) => in_naming(edit game, exact)
+    :waiting_save(_, _) => {}
   }
 
   true
 }
 
-fn handle_click(edit game: App, column: Int, row: Int) {
-  if game.focus is not :screen | :help or ui.elapsed() < game.ignores_clicks_until { return }
-  match game.screen {
-    _ if game.focus is :help => {
-      game.focus = :screen
-      ignore_double_click(edit game)
-    }
-    :menu => menu_click(edit game, column, row)
-    :puzzle => puzzle_click(edit game, column, row)
-    :playground(_) => playground_click(edit game, column, row)
-    :workshop(_) => workshop_click(edit game, column, row)
-  }
+fn in_help(edit game: App, given: Input) {
+  if given is :key(_) | :click(_, _) { game.focus = :screen }
+  if given is :click(_, _) { ignore_double_click(edit game) }
 }
 
 // Only its answers end a question, so that one key too many can't lose the visitor's work.
-fn answer_key(edit game: App, asked: Question, key: Key) -> Bool {
-  match key {
-    :char('y') => match asked {
+fn in_question(edit game: App, asked: Question, given: Input) {
+  match given {
+    :key(:char('y')) => match asked {
       :quit => ui.quit()
       :leave_workshop => game.leave_workshop()
       :save_again(made, _) => saving.begin(edit game, made)
     }
-    :char('n') | :escape => game.focus = :screen
-    else => return false
+    :key(:char('n') | :escape) => game.focus = :screen
+    else => {}
   }
-
-  true
 }
 
-fn naming_key(edit game: App, key: Key) -> Bool {
+fn in_naming(edit game: App, given: Input) {
   :naming(naming) = edit game.focus else panic("no name is being asked for")
-  match key {
-    :char(char) => naming.type_char(char)
-    :backspace => naming.erase_char()
-    :escape => game.focus = :screen
-    :enter => if naming.finish() is some(name) {
+  match given {
+    :key(:char(char)) => naming.type_char(char)
+    :paste(text) => for char in text.chars { naming.type_char(char) }
+    :key(:backspace) => naming.erase_char()
+    :key(:escape) => game.focus = :screen
+    :key(:enter) => if naming.finish() is some(name) {
       saving.begin(edit game, game.workshop().to_level(name))
     }
-    else => return false
+    else => {}
   }
-
-  true
 }
 
-fn menu_key(edit game: App, key: Key) -> Bool {
-  match key {
-    :down => game.next_level()
-    :up => game.previous_level()
-    :page_down => game.scroll(layout.menu_height)
-    :page_up => game.scroll(-layout.menu_height)
-    :end => game.scroll(game.puzzles.size)
-    :home => game.scroll(-game.puzzles.size)
-    :enter | :char(' ') => game.screen = :puzzle
-    :char('q') if game.has_work() => game.focus = :question(:quit)
-    :char('q') => ui.quit()
-    else => return false
+fn in_menu(edit game: App, given: Input) {
+  match given {
+    :key(:down) => game.next_level()
+    :key(:up) => game.previous_level()
+    :key(:page_down) => game.scroll(layout.menu_height)
+    :key(:page_up) => game.scroll(-layout.menu_height)
+    :key(:end) => game.scroll(game.puzzles.size)
+    :key(:home) => game.scroll(-game.puzzles.size)
+    :key(:enter | :char(' ')) => game.screen = :puzzle
+    :key(:char('q')) if game.has_work() => game.focus = :question(:quit)
+    :key(:char('q')) => ui.quit()
+    :wheel(by) => game.scroll(by)
+    :click(column, row) => menu_click(edit game, column, row)
+    else => {}
   }
-
-  true
 }
 
 fn menu_click(edit game: App, column: Int, row: Int) {
@@ -173,17 +140,17 @@ fn ignore_double_click(edit game: App) {
 }
 
 // Only the menu quits, so that one stray key can't lose the player's tables.
-fn puzzle_key(edit game: App, key: Key) -> Bool {
-  match key {
-    :char('n') => game.next_level()
-    :char('p') => game.previous_level()
-    :char('w') => game.open_playground(new_seed())
-    :char('m') => game.open_workshop()
-    :char('q') | :escape => game.screen = :menu
-    else => game.play(puzzle_command(key) else return false)
+fn in_level(edit game: App, given: Input) {
+  match given {
+    :key(:char('n')) => game.next_level()
+    :key(:char('p')) => game.previous_level()
+    :key(:char('w')) => game.open_playground(new_seed())
+    :key(:char('m')) => game.open_workshop()
+    :key(:char('q') | :escape) => game.screen = :menu
+    :key(key) => if puzzle_command(key) is some(command) { game.play(command) }
+    :click(column, row) => puzzle_click(edit game, column, row)
+    else => {}
   }
-
-  true
 }
 
 fn puzzle_command(key: Key) -> Command? {
@@ -218,42 +185,40 @@ fn puzzle_click(edit game: App, column: Int, row: Int) {
   }
 }
 
-fn playground_key(edit game: App, key: Key) -> Bool {
+fn in_playground(edit game: App, given: Input) {
   :playground(playground) = edit game.screen else panic("the playground isn't open")
-  match key {
-    :up => playground.move(:up)
-    :down => playground.move(:down)
-    :left => playground.move(:left)
-    :right => playground.move(:right)
-    :char(' ') | :enter => playground.change()
-    :char('s') => playground.switch_start(new_seed())
-    :char('x') => playground.randomize(new_seed())
-    :char('q' | 'w') | :escape => game.screen = :puzzle
-    else => return false
+  match given {
+    :key(:up) => playground.move(:up)
+    :key(:down) => playground.move(:down)
+    :key(:left) => playground.move(:left)
+    :key(:right) => playground.move(:right)
+    :key(:char(' ') | :enter) => playground.change()
+    :key(:char('s')) => playground.switch_start(new_seed())
+    :key(:char('x')) => playground.randomize(new_seed())
+    :key(:char('q' | 'w') | :escape) => game.screen = :puzzle
+    :click(column, row) => playground_click(edit playground, column, row)
+    else => {}
   }
-
-  true
 }
 
-fn playground_click(edit game: App, column: Int, row: Int) {
-  :playground(playground) = edit game.screen else panic("the playground isn't open")
+fn playground_click(edit playground: Playground, column: Int, row: Int) {
   playground.entry = layout.entry_at(playground.palette, column, row) else return
   if layout.is_result_column(column) { playground.change() }
 }
 
-fn workshop_key(edit game: App, key: Key) -> Bool {
+fn in_workshop(edit game: App, given: Input) {
   edit shop = game.workshop()
-  match key {
-    :char('q') | :escape if shop.has_changes() => {
+  match given {
+    :key(:char('q') | :escape) if shop.has_changes() => {
       shop.clear_notice()
       game.focus = :question(:leave_workshop)
     }
-    :char('q') | :escape => game.leave_workshop()
-    :char('k') => if shop.begin_keeping() { game.focus = :naming(Naming.new()) }
-    else => shop.apply(workshop_command(key) else return false)
+    :key(:char('q') | :escape) => game.leave_workshop()
+    :key(:char('k')) => if shop.begin_keeping() { game.focus = :naming(Naming.new()) }
+    :key(key) => if workshop_command(key) is some(command) { shop.apply(command) }
+    :click(column, row) => workshop_click(edit shop, column, row)
+    else => {}
   }
-
-  true
 }
 
 fn workshop_command(key: Key) -> workshop.Command? {
@@ -270,8 +235,7 @@ fn workshop_command(key: Key) -> workshop.Command? {
   }
 }
 
-fn workshop_click(edit game: App, column: Int, row: Int) {
-  edit shop = game.workshop()
+fn workshop_click(edit shop: Workshop, column: Int, row: Int) {
   if layout.entry_at(shop.draft.board.palette, column, row) is some(entry) {
     shop.apply(:go(:select_entry(entry)))
     if layout.is_result_column(column) { shop.apply(:change) }
