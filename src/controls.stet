@@ -6,11 +6,11 @@ import ./cursor { Motion }
 import ./input { Input }
 import ./layout
 import ./naming { Naming }
-import ./playground { Playground }
+import ./picking
 import ./puzzle { Command }
 import ./puzzle_file
 import ./saving { has_held_on, has_same_workshop }
-import ./workshop { Workshop }
+import ./workshop
 
 const double_click_time = 500ms
 
@@ -148,7 +148,11 @@ fn in_level(edit game: App, given: Input) {
     :key(:char('m')) => game.open_workshop()
     :key(:char('q') | :escape) => game.screen = :menu
     :key(key) => if puzzle_command(key) is some(command) { game.play(command) }
-    :click(column, row) => puzzle_click(edit game, column, row)
+    :click(column, row) => {
+      pick = picking.in_level(game.puzzle().attempt.level, column, row) else return
+      game.play(:go(pick.motion))
+      if pick.changes { game.play(:change) }
+    }
     else => {}
   }
 }
@@ -164,46 +168,21 @@ fn puzzle_command(key: Key) -> Command? {
   }
 }
 
-fn motion(key: Key) -> Motion? {
-  match key {
-    :up => :move(:up)
-    :down => :move(:down)
-    :left => :move(:left)
-    :right => :move(:right)
-    :tab => :switch_side
-    else => none
-  }
-}
-
-fn puzzle_click(edit game: App, column: Int, row: Int) {
-  played = game.puzzle().attempt.level
-  if layout.entry_at(played.palette, column, row) is some(entry) {
-    game.play(:go(:select_entry(entry)))
-    if layout.is_result_column(column) { game.play(:change) }
-  } else if layout.spot_at(played.seeds(), column, row) is some(spot) {
-    game.play(:go(:select_cell(spot)))
-  }
-}
-
 fn in_playground(edit game: App, given: Input) {
   :playground(playground) = edit game.screen else panic("the playground isn't open")
   match given {
-    :key(:up) => playground.move(:up)
-    :key(:down) => playground.move(:down)
-    :key(:left) => playground.move(:left)
-    :key(:right) => playground.move(:right)
     :key(:char(' ') | :enter) => playground.change()
     :key(:char('s')) => playground.switch_start(new_seed())
     :key(:char('x')) => playground.randomize(new_seed())
     :key(:char('q' | 'w') | :escape) => game.screen = :puzzle
-    :click(column, row) => playground_click(edit playground, column, row)
+    :key(key) => if motion(key) is some(wanted) { playground.go(wanted) }
+    :click(column, row) => {
+      pick = picking.in_table(playground.palette, column, row) else return
+      playground.go(pick.motion)
+      if pick.changes { playground.change() }
+    }
     else => {}
   }
-}
-
-fn playground_click(edit playground: Playground, column: Int, row: Int) {
-  playground.entry = layout.entry_at(playground.palette, column, row) else return
-  if layout.is_result_column(column) { playground.change() }
 }
 
 fn in_workshop(edit game: App, given: Input) {
@@ -216,7 +195,11 @@ fn in_workshop(edit game: App, given: Input) {
     :key(:char('q') | :escape) => game.leave_workshop()
     :key(:char('k')) => if shop.begin_keeping() { game.focus = :naming(Naming.new()) }
     :key(key) => if workshop_command(key) is some(command) { shop.apply(command) }
-    :click(column, row) => workshop_click(edit shop, column, row)
+    :click(column, row) => {
+      pick = picking.in_workshop(shop.draft.board, column, row) else return
+      shop.apply(:go(pick.motion))
+      if pick.changes { shop.apply(:change) }
+    }
     else => {}
   }
 }
@@ -235,15 +218,14 @@ fn workshop_command(key: Key) -> workshop.Command? {
   }
 }
 
-fn workshop_click(edit shop: Workshop, column: Int, row: Int) {
-  if layout.entry_at(shop.draft.board.palette, column, row) is some(entry) {
-    shop.apply(:go(:select_entry(entry)))
-    if layout.is_result_column(column) { shop.apply(:change) }
-  } else if layout.spot_at(shop.draft.board.seeds, column, row) is some(spot) {
-    // There's no goal below a history here.
-    if row != layout.cell_position(shop.draft.board.seeds, spot).1 { return }
-    shop.apply(:go(:select_cell(spot)))
-    if spot.step == 0 { shop.apply(:change) }
+fn motion(key: Key) -> Motion? {
+  match key {
+    :up => :move(:up)
+    :down => :move(:down)
+    :left => :move(:left)
+    :right => :move(:right)
+    :tab => :switch_side
+    else => none
   }
 }
 

@@ -28,6 +28,9 @@ pub const result_offset = 8
 
 const history_gap = 2
 
+// A level draws each target this far below its ending, with a row of marks between them.
+const rows_to_target = 2
+
 // Returns the first level that the menu shows, and the one after its last. If they don't all fit,
 // it keeps the highlighted one near the middle.
 pub fn menu_window(level_count: Size, highlighted: Size) -> (Size, Size) {
@@ -62,8 +65,8 @@ pub fn cell_position(seeds: [Seed], spot: Spot) -> (Int, Int) {
   (columns - width + spot.column * cell_width, heading_row + 1 + spot.step)
 }
 
-// An example's target is drawn where this step would be, with a row of marks above it.
-pub fn target_step(seeds: [Seed], example: Size) -> Size { seeds[example].steps + 2 }
+// An example's target is drawn where this step would be.
+pub fn target_step(seeds: [Seed], example: Size) -> Size { seeds[example].steps + rows_to_target }
 
 // Returns the entry that's drawn at this place.
 pub fn entry_at(palette: Palette, column: Int, row: Int) -> Entry? {
@@ -78,20 +81,24 @@ pub fn is_result_column(column: Int) -> Bool {
   result_offset <= column % entry_width < result_offset + cell_width
 }
 
-// Returns the cell that's drawn at this place. A target's cell, or the mark above it, stands for
-// the cell of the ending that it's compared with.
+// Returns the cell of a history that's drawn at this place.
 pub fn spot_at(seeds: [Seed], column: Int, row: Int) -> Spot? {
   for example, shown in seeds {
     (left, top) = cell_position(seeds, Spot { example, step: 0, column: 0 })
-    is_inside = left <= column < left + shown.start.size * cell_width
-      and top <= row <= top + target_step(seeds, example)
-    if is_inside {
-      return Spot {
-        example,
-        step: min(row - top, shown.steps),
-        column: (column - left) / cell_width,
-      }
+    if left <= column < left + shown.start.size * cell_width and top <= row <= top + shown.steps {
+      return Spot { example, step: row - top, column: (column - left) / cell_width }
     }
+  }
+
+  none
+}
+
+// If a level draws a target's cell or its mark at this place, returns the cell of the ending that
+// it's compared with.
+pub fn ending_above(seeds: [Seed], column: Int, row: Int) -> Spot? {
+  for rows_up in 1..=rows_to_target {
+    spot = spot_at(seeds, column, row - rows_up) else continue
+    if spot.step == seeds[spot.example].steps { return spot }
   }
 
   none

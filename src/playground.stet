@@ -1,7 +1,8 @@
 // A copy of the player's table to experiment on, with no targets and no allowance.
 import random
 import ./attempt { Attempt }
-import ./entry_grid { Direction }
+import ./cursor { Motion }
+import ./entry_grid
 import ./rule { Color, Entry, Palette, Row, Rule }
 
 // A scattered row is kept as its random seed, so that it stays put while the table is edited.
@@ -10,7 +11,7 @@ type Start = one_cell | scattered(Int)
 pub type Playground {
   pub readonly palette: Palette,
   pub readonly rule: Rule,
-  pub entry: Entry = Entry { left: :empty, own: :empty, right: :empty },
+  pub readonly entry: Entry = Entry { left: :empty, own: :empty, right: :empty },
   start: Start,
 }
 
@@ -28,8 +29,15 @@ pub fn Playground.new(from: Attempt, seed: Int) -> Playground {
   }
 }
 
-pub fn Playground.move(edit self, direction: Direction) {
-  if entry_grid.beside(@palette, @entry, direction) is some(next) { @entry = next }
+// Only the table's entries can be selected here.
+pub fn Playground.go(edit self, motion: Motion) {
+  match motion {
+    :move(direction) => if entry_grid.beside(@palette, @entry, direction) is some(next) {
+      @entry = next
+    }
+    :select_entry(entry) => @entry = entry
+    :switch_side | :select_cell(_) => {}
+  }
 }
 
 pub fn Playground.change(edit self) {
