@@ -8,14 +8,22 @@ import ./paint
 import ./rule { Rule }
 import ./table_view
 
-// An entry that differs from `original` has a star.
-pub fn draw(edit frame: Frame, shown: Board, selection: Cursor, original: Rule, has_colors: Bool) {
+// An entry that differs from `original` has a star, and the `marked` example has a ►.
+pub fn draw(
+  edit frame: Frame,
+  shown: Board,
+  selection: Cursor,
+  original: Rule,
+  has_colors: Bool,
+  marked: Size? = none,
+) {
   table_view.draw(edit frame, shown.palette, shown.rule, original)
   if selection.selected_entry(shown) is some(entry) {
     table_view.draw_box(edit frame, shown.palette, entry, paint.strong)
   }
 
   for example in 0..shown.seeds.size {
+    draw_heading(edit frame, shown, example, is_marked: marked == example)
     draw_history(edit frame, shown, selection, example, has_colors)
   }
 }
@@ -26,6 +34,15 @@ pub fn describe_selection(shown: Board, selection: Cursor) -> Text? {
   match selection.side {
     :rule_table => "This entry: {words}. It made each • cell."
     :histories => "Made by the boxed entry: {words}."
+  }
+}
+
+fn draw_heading(edit frame: Frame, shown: Board, example: Size, is_marked: Bool) {
+  (left, _) = layout.cell_position(shown.seeds, Spot { example, step: 0, column: 0 })
+  if is_marked {
+    frame.put(left - 1, layout.heading_row, "►start", paint.strong)
+  } else {
+    frame.put(left, layout.heading_row, "start", paint.faint)
   }
 }
 
@@ -45,9 +62,6 @@ fn draw_history(
         and marked_history.is_truthful(marked_history.Cell { color, mark }, shown, selection, spot)
     }
   }
-
-  (left, _) = layout.cell_position(shown.seeds, Spot { example, step: 0, column: 0 })
-  frame.put(left, layout.heading_row, "start", paint.faint)
 
   for step, cells in marked_history.rows(shown, selection, example) {
     for column, cell in cells {

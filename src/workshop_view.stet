@@ -1,7 +1,6 @@
 // Draws the workshop: a board with no goals.
 import extra/tui { Frame, Run }
 import ./app { Focus }
-import ./board { Spot }
 import ./board_view
 import ./design
 import ./layout
@@ -21,11 +20,8 @@ pub fn draw(edit frame: Frame, shown: Workshop, focus: Focus, has_colors: Bool) 
     shown.cursor,
     shown.draft.starting_rule,
     has_colors,
+    marked: shown.cursor.spot.example,
   )
-
-  marked = Spot { example: shown.cursor.spot.example, step: 0, column: 0 }
-  (left, _) = layout.cell_position(shown.draft.board.seeds, marked)
-  frame.put(left - 1, layout.heading_row, "►start", paint.strong)
 
   match focus {
     :screen | :help => draw_status(edit frame, shown)
