@@ -4,10 +4,7 @@ import ./level { Level }
 import ./levels
 import ./playground { Playground }
 import ./rule { Color, Entry, Row, Rule }
-
-fn titled(title: Str) -> Level {
-  levels.all.first_where(found => found.title == title) else panic("there's no such level")
-}
+import ./samples { entered, solved, titled }
 
 // A search for winning tables, which settles an entry's color when an example first needs it.
 data Search { tried: Rule, settled: List<Entry> = [], example: Size = 0, step: Size = 0, row: Row }
@@ -40,16 +37,10 @@ fn ways_from(played: Level, search: Search) -> List<Rule> {
   })
 }
 
-fn entered(played: Level, wanted: Rule) -> Attempt {
-  var attempt = Attempt.new(played)
-  for entry in played.palette.entries() { expect attempt.set(entry, wanted.color(entry)) }
-  attempt
-}
-
 // Returns every win within the allowance, leaving out edits to entries that no example uses.
 fn wins(played: Level) -> List<Attempt> {
   search = Search { tried: played.starting_rule, row: played.examples[0].start }
-  ways_from(played, search).map(way => entered(played, way))
+  ways_from(played, search).map(way => entered(played, way).attempt)
 }
 
 fn lesson_of(attempt: Attempt) -> Text { attempt.lesson() else panic("that table doesn't win") }
@@ -76,7 +67,7 @@ test "a lesson that names a rule names the player's, as the playground does" {
     for number in 0..256 {
       tried = numbered_rule(u8(number))
       if tried.distance(played.starting_rule) > played.allowance { continue }
-      attempt = entered(played, tried)
+      attempt = entered(played, tried).attempt
       expect Playground.new(attempt, 0).rule_number() == number
 
       lesson = attempt.lesson() else continue
@@ -92,13 +83,13 @@ test "a lesson that names a rule names the player's, as the playground does" {
 
 test "the known solution gets the level's own lesson" {
   played = levels.all[each(0..levels.all.size)]
-  expect entered(played, played.solution).lesson() == played.lesson
+  expect solved(played).attempt.lesson() == played.lesson
   expect Attempt.new(played).lesson() is none
 }
 
 test "an edit that no example uses doesn't lose the lesson" {
   played = titled("Meet halfway")
-  expect entered(played, played.solution.with_changes("BGB>.")).lesson() == played.lesson
+  expect entered(played, played.solution.with_changes("BGB>.")).attempt.lesson() == played.lesson
 }
 
 test "the spark travels along an unbroken fuse however the level is won" {
@@ -160,7 +151,7 @@ test "a table that gets the three sums by luck is told the same as the known one
 
   lucky = played.starting_rule.with_changes(".G.>. G..>G .BB>. BB.>. ..G>B B..>B B.G>G BG.>. GG.>.")
   expect not subtracts(lucky, 4, 1)
-  expect lesson_of(entered(played, lucky)) == three_sums
+  expect lesson_of(entered(played, lucky).attempt) == three_sums
 }
 
 test "a spare edit keeps the lesson if it wins, and the cancelling if it keeps the histories" {
@@ -171,7 +162,7 @@ test "a spare edit keeps the lesson if it wins, and the cancelling if it keeps t
   for entry in played.palette.entries() {
     for color in Color.all {
       tried = played.solution.changed(entry, color)
-      lesson = entered(played, tried).lesson() else continue
+      lesson = entered(played, tried).attempt.lesson() else continue
       expect lesson == three_sums
       if played.examples.all(sum => sum.history(tried) == sum.history(played.solution)) {
         known_ways.add(tried)
@@ -191,11 +182,11 @@ test "a spare edit keeps the lesson if it wins, and the cancelling if it keeps t
 test "Take away's known solution gets 3 - 2 wrong with no gap, so it's only praised for three sums" {
   played = titled("Take away")
   expect played.solution.history(rule.parse_row("GGBBB"), 10)[10] == rule.parse_row(".....")
-  expect entered(played, played.solution).lesson() == three_sums
+  expect solved(played).attempt.lesson() == three_sums
 
   spare = played.solution.with_changes("B..>B")
   expect spare.history(rule.parse_row("G...BBB."), 10)[10] == rule.parse_row(".....BBB")
-  expect entered(played, spare).lesson() == three_sums
+  expect entered(played, spare).attempt.lesson() == three_sums
 }
 
 // A level's own lesson is chosen by the histories, and many tables give the same ones.

@@ -1,6 +1,4 @@
-fn titled(title: Str) -> Level {
-  all.first_where(found => found.title == title) else panic("there's no such level")
-}
+import ./samples { titled }
 
 test "every level has several examples, and none is met at the start" {
   puzzle = all[each(0..all.size)]

@@ -1,6 +1,6 @@
 import ./design
 import ./player { Player, down, up }
-import ./samples { level_draft }
+import ./samples { kept_dust }
 
 const page_up = "\x1b[5~"
 const page_down = "\x1b[6~"
@@ -13,8 +13,7 @@ const wheel_down = "\x1b[<65;9;12M"
 fn name_of(number: Int) -> design.Name { "Puzzle {number}".pad_end(18, '!') }
 
 fn after_visitors(count: Size) -> Player {
-  made = level_draft("Dust", ".G.>.")
-  Player.after(List.filled_by(count, index => design.to_level(made, name_of(13 + index))))
+  Player.after(List.filled_by(count, index => kept_dust(name_of(13 + index))))
 }
 
 test "the keys and the wheel reach all of a thousand puzzles" {
@@ -107,7 +106,7 @@ fn wanted_words(game: App, solved: Size, news: Str) -> Text {
 }
 
 test "every mix of the menu's messages can be read whole, and so can the list" {
-  made = design.to_level(level_draft("Dust", ".G.>."), name_of(1))
+  made = kept_dust(name_of(1))
   earlier = List.filled(each(0, 100), made)
   (has_file, reason) =
     each<(Bool, Text?)>((false, none), (true, none), (true, "no such file or folder"))

@@ -1,21 +1,18 @@
-import ./levels
+import ./samples { solved, titled }
 
-fn from_solved(title: Str) -> Playground {
-  played = levels.all.first_where(found => found.title == title) else panic("there's no such level")
-  var solved = Attempt.new(played)
-  for entry in played.palette.entries() { _ = solved.set(entry, played.solution.color(entry)) }
-  Playground.new(solved, 1)
+fn opened_after_winning(title: Str) -> Playground {
+  Playground.new(solved(titled(title)).attempt, 1)
 }
 
 test "the famous rules have the numbers that their lessons give" {
-  expect from_solved("Rush hour").rule_number() == 184
-  expect from_solved("Triangles").rule_number() == 90
-  expect from_solved("Seashell").rule_number() == 30
-  expect from_solved("Take away").rule_number() is none
+  expect opened_after_winning("Rush hour").rule_number() == 184
+  expect opened_after_winning("Triangles").rule_number() == 90
+  expect opened_after_winning("Seashell").rule_number() == 30
+  expect opened_after_winning("Take away").rule_number() is none
 }
 
 test "the start is one cell or a scatter, which an edit leaves alone" {
-  var playground = from_solved("Triangles")
+  var playground = opened_after_winning("Triangles")
   expect playground.history(5, 0) == [rule.parse_row("..G..")]
 
   playground.switch_start(7)
@@ -26,13 +23,13 @@ test "the start is one cell or a scatter, which an edit leaves alone" {
 }
 
 test "a random two-color rule never shows blue" (seed: Int) {
-  var playground = from_solved("Dust")
+  var playground = opened_after_winning("Dust")
   playground.randomize(seed)
   expect not playground.history(20, 5).any(row => row.has(:blue))
 }
 
 test "a random rule leaves empty space empty" (seed: Int) {
-  var playground = from_solved(each("Dust", "Take away"))
+  var playground = opened_after_winning(each("Dust", "Take away"))
   playground.change()
   playground.randomize(seed)
   expect playground.rule.color(Entry { left: :empty, own: :empty, right: :empty }) == :empty
@@ -40,7 +37,7 @@ test "a random rule leaves empty space empty" (seed: Int) {
 
 test "a change goes round the level's own colors" {
   (title, wanted) = each(("Dust", "G.G"), ("Take away", "GB."))
-  var playground = from_solved(title)
+  var playground = opened_after_winning(title)
   for color in rule.parse_row(wanted) {
     playground.change()
     expect playground.rule.color(playground.entry) == color

@@ -1,7 +1,7 @@
 import colors { ColorSupport }
 import ./attempt { Attempt }
-import ./levels
 import ./player { Player }
+import ./samples { titled }
 import ./screen_reader { Screen }
 
 fn seen_on(terminal: ColorSupport, shown: Playground) -> Screen {
@@ -12,8 +12,8 @@ fn seen_on(terminal: ColorSupport, shown: Playground) -> Screen {
 
 test "the picture is the history of the table beside it, on every terminal" {
   seed = each(1..=3)
-  (index, left) = each((0, 12), (7, 34))
-  var shown = Playground.new(Attempt.new(levels.all[index]), seed)
+  (title, left) = each(("Dust", 12), ("Meet halfway", 34))
+  var shown = Playground.new(Attempt.new(titled(title)), seed)
   shown.randomize(seed)
   screen = seen_on(:true_color, shown)
   results = Map.of(screen.rule_table(), line => (line.entry, line.result))
@@ -37,7 +37,7 @@ test "the picture is the history of the table beside it, on every terminal" {
 
 test "without colors, gold and blue look different in the picture" {
   var frame = paint.blank((80, 24))
-  draw(edit frame, Playground.new(Attempt.new(levels.all[7]), 1), has_colors: false)
+  draw(edit frame, Playground.new(Attempt.new(titled("Meet halfway")), 1), has_colors: false)
   top = frame.text().lines()[4].char_list()[34..]
   expect top.has('█') and top.has('▒')
 }

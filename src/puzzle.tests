@@ -1,11 +1,11 @@
 import ./entry_grid { Direction }
 import ./levels
+import ./samples { titled }
 
 const speck = Entry { left: :empty, own: :gold, right: :empty }
 
 fn after(title: Str, commands: [Command]) -> Puzzle {
-  played = levels.all.first_where(found => found.title == title) else panic("there's no such level")
-  var puzzle = Puzzle.new(played)
+  var puzzle = Puzzle.new(titled(title))
   for command in commands { puzzle.apply(command) }
   puzzle
 }
@@ -75,7 +75,7 @@ test "the arrows cross between the table and histories of different sizes" {
 }
 
 test "the arrows reach every entry, and stop at the top and the bottom" {
-  played = levels.all[each(0, 7)]
+  played = titled(each("Dust", "Meet halfway"))
   var puzzle = Puzzle.new(played), seen = Set<Entry?>()
   for _ in 0..entry_grid.column_count(played.palette) {
     for _ in 0..10 { puzzle.apply(:go(:move(:up))) }

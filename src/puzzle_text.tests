@@ -1,11 +1,11 @@
-import ./samples { Dice, level_draft }
+import ./samples { Dice, kept_dust, level_draft }
 
 const good = `"Quick Hum 2" | ..G..GGG.. 3 | .GG..G..G. 3 | G..GGGG..G 3 | .G.>. | 2 colors`
 
 const with_head_start =
   `"Bb" | ..G..GGG.. 3 | .GG..G..G. 3 | G..GGGG..G 3 | .G.>. then G..>G | 2 colors`
 
-fn quick_hum() -> Level { design.to_level(level_draft("Dust", ".G.>."), "Quick Hum 2") }
+fn quick_hum() -> Level { kept_dust("Quick Hum 2") }
 
 test "a line is written and read in the documented form" {
   expect line(quick_hum()) == good and parse(good) == [quick_hum()]
@@ -120,10 +120,7 @@ test "whatever is kept, under any name, comes back exactly and in order" (visits
 }
 
 test "a name that looks like the rest of a line comes back" {
-  kept = design.to_level(
-    level_draft("Dust", ".G.>."),
-    each("|", "||||||", "a | b", `"`, `a" | "b`, "| 2 colors"),
-  )
+  kept = kept_dust(each("|", "||||||", "a | b", `"`, `a" | "b`, "| 2 colors"))
   expect parse(line(kept)) == [kept]
 }
 

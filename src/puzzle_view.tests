@@ -3,11 +3,10 @@ import colors { ColorSupport }
 import ./board { Board, Seed }
 import ./design { Draft }
 import ./entry_grid { Direction }
-import ./level { Level }
 import ./levels
 import ./puzzle { Command }
 import ./rule { Entry, Row }
-import ./samples { Dice, level_board }
+import ./samples { Dice, level_board, solved, titled }
 import ./screen_reader { Screen, neighborhood }
 
 fn drawn(shown: Puzzle, has_colors: Bool = true) -> Frame {
@@ -90,17 +89,6 @@ fn expect_drawn(shown: Puzzle, screen: Screen) {
   expect_histories(screen, shown)
 }
 
-// Returns the level with its known solution entered.
-fn solved(played: Level) -> Puzzle {
-  var shown = Puzzle.new(played)
-  for entry in played.solution.differences(played.starting_rule) {
-    shown.apply(:go(:select_entry(entry)))
-    while shown.attempt.rule.color(entry) != played.solution.color(entry) { shown.apply(:change) }
-  }
-
-  shown
-}
-
 test "every level shows its table, histories and goals in their colors, on every terminal" {
   index = each(0..levels.all.size)
   var shown = if each(false, true) {
@@ -114,13 +102,13 @@ test "every level shows its table, histories and goals in their colors, on every
 }
 
 test "gold closes a gap from the left, and blue from the right" {
-  screen = seen_on(each(screen_reader.terminals), solved(levels.all[7]))
+  screen = seen_on(each(screen_reader.terminals), solved(titled("Meet halfway")))
   expect screen.histories()[0].rows[..3].map(cells => cells.map(cell => cell.color))
     == ["G....B", "GG..BB", "GGGBBB"].map(row => rule.parse_row(row))
 }
 
 test "the • marks move along with a stripe" {
-  var shown = solved(levels.all[2])
+  var shown = solved(titled("Move the stripe"))
   shown.apply(:go(:select_entry(Entry { left: :gold, own: :empty, right: :empty })))
   rows = Screen.new(drawn(shown)).histories()[0].rows
   expect rows.map(cells => cells.find_where(cell => cell.mark == "•")) == [none, 4, 5, 6, 7, 8]
@@ -145,7 +133,7 @@ test "the screen follows any edits" (level_choice: u8, pokes: Pokes) {
 }
 
 test "without colors, the selected cell's color can still be read" {
-  var shown = Puzzle.new(levels.all[7])
+  var shown = Puzzle.new(titled("Meet halfway"))
   shown.apply(:go(:select_cell(Spot { example: 0, step: 0, column: 5 })))
   expect seen_on(:no_color, shown).histories()[0].rows[0][5].color == :blue
 }

@@ -1,12 +1,34 @@
-// Boards for the tests of what visitors make.
+// Levels, solutions and boards that tests begin from.
 import ./board { Board, Seed }
-import ./design { Draft }
+import ./design { Draft, Name }
+import ./level { Level }
 import ./levels
+import ./puzzle { Puzzle }
 import ./rule { Color, Palette, Rule }
+
+pub fn titled(title: Str) -> Level {
+  levels.all.first_where(found => found.title == title) else panic("there's no such level")
+}
+
+// Returns the level after a player has entered this table, which its allowance has to let them.
+pub fn entered(played: Level, wanted: Rule) -> Puzzle {
+  var shown = Puzzle.new(played)
+  for entry in wanted.differences(played.starting_rule) {
+    shown.apply(:go(:select_entry(entry)))
+    for _ in 1..played.palette.size {
+      if shown.attempt.rule.color(entry) != wanted.color(entry) { shown.apply(:change) }
+    }
+  }
+
+  expect shown.attempt.rule == wanted
+  shown
+}
+
+pub fn solved(played: Level) -> Puzzle { entered(played, played.solution) }
 
 // The board of a level that hasn't been touched, with these changes to its table.
 pub fn level_board(title: Str, changes: Str = "") -> Board {
-  played = levels.all.first_where(found => found.title == title) else panic("there's no such level")
+  played = titled(title)
   Board {
     palette: played.palette,
     rule: played.starting_rule.with_changes(changes),
@@ -18,6 +40,9 @@ pub fn level_board(title: Str, changes: Str = "") -> Board {
 pub fn level_draft(title: Str, changes: Str = "", given: Str = "") -> Draft {
   Draft { board: level_board(title, changes), starting_rule: Rule.still().with_changes(given) }
 }
+
+// The puzzle that a visitor keeps if they win Dust and change nothing more.
+pub fn kept_dust(name: Name) -> Level { design.to_level(level_draft("Dust", ".G.>."), name) }
 
 // These changes make every cell flip at each step.
 pub const flips = "...>G ..G>G G..>G G.G>G .G.>. .GG>. GG.>. GGG>."

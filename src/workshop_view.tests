@@ -1,6 +1,5 @@
 // These tests use the workshop by its keys and clicks, and read the screen back.
 import system { FsError }
-import ./design
 import ./levels
 import ./player { Player, backspace, boxed_line, down, left, right, up }
 import ./rule { Entry, Rule }
@@ -230,7 +229,7 @@ test "Esc goes back from the name to the workshop as it was, and clicks do nothi
 test "every reason for a failed save can be read whole, with the answers" {
   var player = Player.in_level(each(1, 12))
   _ = player.press("m")
-  made = design.to_level(samples.level_draft("Dust", ".G.>."), "Mine")
+  made = samples.kept_dust("Mine")
   for reason in FsError.all {
     player.game.focus = :question(:save_again(made, "{reason}"))
     lines = player.look().lines()
