@@ -2,6 +2,7 @@
 import ./levels
 import ./player { Player, backspace, up }
 import ./rule { Color, Entry, Row, Rule }
+import ./samples
 import ./screen_reader { neighborhood }
 
 // The entries on the screen that change their cell, as in "G..>G .G.>.".
@@ -35,7 +36,7 @@ fn Player.wins_by(edit self, changes: Str) -> Bool {
 }
 
 fn after_dust() -> Player {
-  var player = Player.new()
+  var player = Player.in_level("Dust")
   expect player.wins_by(".G.>.")
   player
 }
@@ -43,7 +44,7 @@ fn after_dust() -> Player {
 const growing_goals = ".....GGGGG .GGGGG..G. ...GGGGGGG"
 
 test "Broken conveyor is kept as a puzzle of three edits" {
-  var player = Player.in_level(10)
+  var player = Player.in_level("Broken conveyor")
   broken = player.shown_table()
   _ = player.press("mb")
   expect player.stars() == ""
@@ -52,12 +53,11 @@ test "Broken conveyor is kept as a puzzle of three edits" {
 
   player.keep_and_open(3)
   expect player.shown_table() == broken
-  expect player.game.puzzle().attempt.rule == levels.all[9].starting_rule
+  expect player.game.puzzle().attempt.rule == samples.titled("Broken conveyor").starting_rule
   expect [0, 1, 2].map(example => player.rows(example).last() else "").join(" ")
     == "....GBB ...GBG. ....G.G"
   expect player.goals().join(" ") == "....GGB ....BG. ..B.G.G"
-  while player.press("h").contains("Hint") { _ = player.press(" ") }
-  expect player.look().contains("Solved!")
+  player.win_by_hints()
 }
 
 test "a given entry costs an edit only once it's changed, and a reset goes back to it" {
@@ -93,7 +93,7 @@ test "stars and Backspace go by the starting table, and b takes one undo if it's
 }
 
 test "an entry that produced no cell is given as it was at b, and takes no edit" {
-  var player = Player.in_level(8)
+  var player = Player.in_level("Meet halfway")
   _ = player.press("m")
   player.set_entries("BBB>.")
   _ = player.press("b")
@@ -146,7 +146,7 @@ test "b does nothing in the menu or the playground" {
 }
 
 test "b leaves the selection and the histories alone, and takes no undo if nothing is changed" {
-  var player = Player.new()
+  var player = Player.in_level("Dust")
   before = player.press("m{each("", "\t", "\t{up}")}").lines()[..22].join("\n")
   after = player.press("b")
   expect after.starts_with(before) and after.contains("already the starting table")
@@ -165,7 +165,7 @@ test "a puzzle that its head start would win is refused, with the true reason" {
 }
 
 test "the workshop and its help mention b, and both still fit" {
-  var player = Player.in_level(each(1, 8))
+  var player = Player.in_level(each("Dust", "Meet halfway"))
   expect player.press("m").lines()[23]
     == " ←↑↓→ move  Space change  Tab cells  u undo  b begin  k keep  q back  ? all keys"
   help = player.press("?")
@@ -214,8 +214,7 @@ fn Player.expect_kept(edit self, tables: Tables) {
   @keep_and_open(edits.size)
   expect @read_table() == tables.starting
   expect @screen().histories().map(history => history.goal) == goals
-  while @press("h").contains("Hint") { _ = @press(" ") }
-  expect @look().contains("Solved!")
+  @win_by_hints()
   expect @press("r").contains("Edits used: 0 of") and @read_table() == tables.starting
 }
 
@@ -226,7 +225,7 @@ test "the tables, the stars and the kept puzzle follow a plain version of the ke
   level_choice: u8,
   moves: Moves,
 ) {
-  var player = Player.in_level(1 + level_choice % levels.all.size)
+  var player = Player.in_level(levels.all[level_choice % levels.all.size].title)
   _ = player.press("h m")
   lines = player.screen().rule_table()
   still = Map.of(lines, line => (line.entry, line.entry.own))

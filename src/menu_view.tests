@@ -13,7 +13,7 @@ const wheel_down = "\x1b[<65;9;12M"
 fn name_of(number: Int) -> design.Name { "Puzzle {number}".pad_end(18, '!') }
 
 fn after_visitors(count: Size) -> Player {
-  Player.after(List.filled_by(count, index => kept_dust(name_of(13 + index))))
+  Player.at_menu(App.new(List.filled_by(count, index => kept_dust(name_of(13 + index)))))
 }
 
 test "the keys and the wheel reach all of a thousand puzzles" {
@@ -115,13 +115,14 @@ test "every mix of the menu's messages can be read whole, and so can the list" {
   if has_kept { game.keep(made) }
 
   solved = game.puzzles.size - each(0, 1)
+  var player = Player.at_menu(game)
   for index in 0..solved {
-    game.open_level(index)
-    while not game.puzzle().was_won {
-      game.play(:hint)
-      game.play(:change)
-    }
+    player.game.open_level(index)
+    player.win_by_hints()
   }
+
+  _ = player.press("q")
+  game = player.game
 
   news = if has_file {
     "Saved “{made.title}” for the next visitor."
@@ -129,7 +130,6 @@ test "every mix of the menu's messages can be read whole, and so can the list" {
     "Kept “{made.title}” until the game ends."
   }
 
-  game.screen = :menu
   last = game.puzzles.size - 1
   for highlighted in [0, last / 2, last] {
     game.scroll(highlighted - game.current)

@@ -2,8 +2,9 @@
 import extra/term_ui as ui
 import extra/tui { Frame }
 import ./app { App }
-import ./level { Level }
+import ./levels
 import ./rule
+import ./samples
 import ./screen_reader { Screen, TableLine }
 import ./view
 
@@ -16,35 +17,21 @@ pub const delete = "\x1b[3~"
 
 pub type Player { pub game: App, pub session: ui.Session }
 
-pub fn Player.at_menu(size: (Int, Int) = (80, 24)) -> Player {
-  var player = Player { game: App.new(), session: ui.Session.new(size) }
+pub fn Player.at_menu(take game: App = App.new(), size: (Int, Int) = (80, 24)) -> Player {
+  var player = Player { game, session: ui.Session.new(size) }
   _ = player.look()
   player
 }
 
-// A player at the menu of a game that has these puzzles from earlier visitors.
-pub fn Player.after(kept: [Level]) -> Player {
-  var player = Player { game: App.new(kept), session: ui.Session.new((80, 24)) }
+// A player who has opened one of the twelve levels in a new game.
+pub fn Player.in_level(title: Str, size: (Int, Int) = (80, 24)) -> Player {
+  var player = Player.at_menu(size: size)
+  player.game.open_level(levels.all.find(samples.titled(title)) else panic("it isn't listed"))
   _ = player.look()
   player
 }
 
 pub fn Player.highlighted(edit self) -> Text { ui.highlighted_text(@render()).trim() }
-
-pub fn Player.in_level(number: Size) -> Player {
-  var player = Player.at_menu()
-  player.game.open_level(number - 1)
-  _ = player.look()
-  player
-}
-
-// A player who has opened the first level.
-pub fn Player.new(size: (Int, Int) = (80, 24)) -> Player {
-  var player = Player.at_menu(size)
-  player.game.open_level(0)
-  _ = player.look()
-  player
-}
 
 pub fn Player.render(edit self) -> Frame {
   @session.render((edit provider) => with ui.View = edit provider {
@@ -87,6 +74,16 @@ pub fn Player.set_entries(edit self, changes: Str) {
       if line.result != color { _ = @click(line.column, line.row) }
     }
   }
+}
+
+// Asks for a hint and changes its entry until the level is won. An entry takes at most two changes.
+pub fn Player.win_by_hints(edit self) {
+  for _ in 0..2 * @game.puzzle().attempt.level.allowance {
+    if not @press("h").contains("Hint") { break }
+    _ = @press(" ")
+  }
+
+  expect @look().contains("Solved!")
 }
 
 // Returns a history's rows as they're written in a level.

@@ -43,7 +43,7 @@ test "without colors, gold and blue look different in the picture" {
 }
 
 test "a click selects or changes an entry of the copy, and does nothing on the picture" {
-  var player = Player.in_level(8)
+  var player = Player.in_level("Meet halfway")
   level = player.look()
   opened = player.press("w")
   expect opened.lines()[0].trim() == "Playground" and player.click(50, 10) == opened

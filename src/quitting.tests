@@ -1,9 +1,10 @@
 // These tests press q in the menu, with and without something to lose.
+import ./levels
 import ./player { Player, down }
 
 // Close the gap isn't won by this edit.
 fn with_an_edit() -> Player {
-  var player = Player.in_level(2)
+  var player = Player.in_level("Close the gap")
   player.set_entries(".G.>.")
   expect player.look().contains("Edits used: 1 of 1") and not player.look().contains("Solved!")
   player
@@ -40,7 +41,7 @@ test "q asks if a level has a tick, and only y quits" {
 }
 
 test "q asks about an edit in any level, wherever the menu is" {
-  var player = Player.in_level(each(1..=12))
+  var player = Player.in_level(each(levels.all).title)
   _ = player.press(" q{down}q")
   expect player.is_asked()
 }
@@ -55,7 +56,7 @@ test "in a window that's too small, q quits without asking" {
 }
 
 test "q asks if a puzzle was kept with no file, even after another visit to the workshop" {
-  var player = Player.in_level(1)
+  var player = Player.in_level("Dust")
   _ = player.press("m")
   player.set_entries(".G.>.")
   _ = player.press("kMine\r{each("", "\rmqq")}q")

@@ -1,12 +1,13 @@
 import clock { FakeRandom }
 import ./board { Spot }
+import ./level { Level }
 import ./levels
 import ./player { Player, backspace, boxed_line, delete, down, left, right, up }
 import ./rule { Color, Entry }
 import ./screen_reader { TableLine }
 
 fn screen_after(keys: Str) -> Text {
-  var player = Player.new()
+  var player = Player.in_level("Dust")
   player.press(keys)
 }
 
@@ -29,7 +30,7 @@ test "a selected cell shows its parents, its entry, and the other cells that the
 }
 
 test "an edit redraws every history, and the win lasts as long as the table does" {
-  var player = Player.new()
+  var player = Player.in_level("Dust")
   won = player.press("\t ")
   expect won.contains("Solved!") and won.contains("Edits used: 1 of 1")
   expect won.count("goal met ✓") == 3 and not won.contains("✗") and won.contains("│· ██· →·*│")
@@ -67,27 +68,27 @@ test "every level fits on the stage" {
 }
 
 test "in a window that's too small, the game waits for more room" {
-  var player = Player.new(each((79, 24), (80, 23)))
+  var player = Player.in_level("Dust", size: each((79, 24), (80, 23)))
   expect player.press("\t ").contains("at least 80 by 24")
   player.session.resize((120, 40))
   expect player.look().contains("Edits used: 0 of 1")
 }
 
 test "q quits from the menu at any size" {
-  var player = Player.at_menu(each((0, 0), (1, 1), (80, 24)))
+  var player = Player.at_menu(size: each((0, 0), (1, 1), (80, 24)))
   _ = player.press("q")
   expect player.session.has_quit()
 }
 
 test "q quits from a window that's too small, with Caps Lock on" {
-  var player = Player.new((79, 24))
+  var player = Player.in_level("Dust", size: (79, 24))
   _ = player.press("Q")
   expect player.session.has_quit()
 }
 
 test "a click selects a cell or an entry, and a click on a result changes it" {
   // The stage's corner is at (10, 3).
-  var player = Player.new((100, 30))
+  var player = Player.in_level("Dust", size: (100, 30))
   expect player.click(31, 9).contains("boxed entry: gold between empty and empty stays gold")
   expect player.click(12, 11).contains("This entry: empty between empty and gold stays empty")
   expect player.click(0, 0).contains("Edits used: 0 of 1")
@@ -95,7 +96,7 @@ test "a click selects a cell or an entry, and a click on a result changes it" {
 }
 
 test "a click on a target selects the ending's cell above it" {
-  var player = Player.new()
+  var player = Player.in_level("Dust")
   _ = player.click(20, each(9, 10))
   expect player.game.puzzle().cursor.side == :histories
   expect player.game.puzzle().cursor.spot == Spot { example: 0, step: 3, column: 2 }
@@ -123,7 +124,7 @@ test "every cell and every entry is found where it's drawn" {
 }
 
 test "a hint points at a stray edit first, and changes nothing itself" {
-  var player = Player.new()
+  var player = Player.in_level("Dust")
   expect player.press(" h").contains("the boxed entry gives empty")
   expect player.look().contains("│· · · →█*│")
   expect player.press(" h").contains("│· ██· →██│")
@@ -148,13 +149,9 @@ test "a level stays ticked after its table is reset" {
 }
 
 test "the whole game can be won with the keys, by following the hints" {
-  var player = Player.new()
-  for played in levels.all {
-    for _ in 0..2 * played.allowance {
-      if player.press("h").contains("Hint") { _ = player.press(" ") }
-    }
-
-    expect player.look().contains("Solved!")
+  var player = Player.in_level("Dust")
+  for _ in levels.all {
+    player.win_by_hints()
     _ = player.press("n")
   }
 
@@ -162,7 +159,7 @@ test "the whole game can be won with the keys, by following the hints" {
 }
 
 test "the playground starts from the player's table, has no allowance, and leaves the puzzle alone" {
-  var player = Player.new()
+  var player = Player.in_level("Dust")
   won = player.press("\t ")
   expect won.contains("n next level") and player.press("w").contains("Playground: Rule 200")
   expect player.press(" {down} ").contains("Playground: Rule 203")
@@ -171,8 +168,7 @@ test "the playground starts from the player's table, has no allowance, and leave
 }
 
 test "Triangles won by Rule 122 is called that in the lesson and in the playground" {
-  var player = Player.new()
-  player.game.open_level(5)
+  var player = Player.in_level("Triangles")
   rule_90 = player.press("h h h h ")
   expect rule_90.contains("Solved! This is Rule 90")
   expect player.press("w").lines()[0].trim() == "Playground: Rule 90"
@@ -191,8 +187,7 @@ type Action = key(u8) | click(u8, u8)
 type Actions = List<Action> where it.size <= 40
 
 test "no keys or clicks break the game" (level_choice: u8, actions: Actions) {
-  var player = Player.new()
-  player.game.open_level(level_choice % levels.all.size)
+  var player = Player.in_level(levels.all[level_choice % levels.all.size].title)
   for action in actions {
     screen = match action {
       :key(choice) => player.press(useful_keys[choice % useful_keys.size])
@@ -211,8 +206,7 @@ test "no keys or clicks break the game" (level_choice: u8, actions: Actions) {
 }
 
 test "a click on any cell that's shown boxes the entry for the three cells above it" {
-  var player = Player.new((101, 31))
-  player.game.open_level(each(5, 9))
+  var player = Player.in_level(each("Triangles", "Broken conveyor"), size: (101, 31))
   _ = player.press("h h ")
   histories = player.screen().histories()
   for index, history in histories {
@@ -242,8 +236,7 @@ test "a click on any cell that's shown boxes the entry for the three cells above
 type Table = Map<Entry, Color>
 data Model { tables: List<Table>, allowance: Size }
 
-fn Model.new(index: Size) -> Model {
-  played = levels.all[index]
+fn Model.new(played: Level) -> Model {
   start = Map.of(played.palette.entries(), entry => (entry, played.starting_rule.color(entry)))
   Model { tables: [start], allowance: played.allowance }
 }
@@ -299,10 +292,9 @@ table Stroke       | keys: Str {
 type Move = stroke(Stroke) | click_entry(u8) | click_result(u8)
 type Moves = List<Move> where it.size <= 30
 
-fn expect_plain_tables(first_level: Size, moves: [Move]) {
-  var player = Player.new(), models = List.filled_by(levels.all.size, index => Model.new(index))
-  var current = first_level
-  player.game.open_level(current)
+fn expect_plain_tables(first_title: Str, moves: [Move]) {
+  var player = Player.in_level(first_title), models = levels.all.map(played => Model.new(played))
+  var current = player.game.current
   var screen = player.screen()
   for move in moves {
     lines = screen.rule_table()
@@ -346,7 +338,7 @@ test "the table on the screen follows a plain version of the keys and clicks" (
   level_choice: u8,
   moves: Moves,
 ) {
-  expect_plain_tables(level_choice % levels.all.size, moves)
+  expect_plain_tables(levels.all[level_choice % levels.all.size].title, moves)
 }
 
 test "each key does the same in the plain version, with the allowance used up" {
@@ -359,19 +351,18 @@ test "each key does the same in the plain version, with the allowance used up" {
     :click_entry(3),
   ]
   undos = List.filled(4, Move.stroke(:undo))
-  expect_plain_tables(9, edits + [:stroke(each(Stroke.all))] + undos)
+  expect_plain_tables("Broken conveyor", edits + [:stroke(each(Stroke.all))] + undos)
 }
 
 test "Tab goes back to the cell that an entry was changed from" {
-  var player = Player.new()
+  var player = Player.in_level("Dust")
   _ = player.click(20, 8)
   _ = player.press(" \t")
   expect player.screen().histories()[0].rows[3][2].mark == "[]"
 }
 
 test "each arrow moves the box to the entry next to it, in a level and in the playground" {
-  var player = Player.new()
-  player.game.open_level(7)
+  var player = Player.in_level("Meet halfway")
   _ = player.press(each("", "w"))
 
   // Three colors fill three columns, and this entry is in the middle.
@@ -384,7 +375,7 @@ test "each arrow moves the box to the entry next to it, in a level and in the pl
 }
 
 test "each arrow moves the cursor to the cell next to it" {
-  var player = Player.new()
+  var player = Player.in_level("Dust")
   history = player.screen().histories()[1]
   _ = player.click(history.column + 8, history.row + 2)
   (key, step, column) = each((up, 1, 4), (down, 3, 4), (left, 2, 3), (right, 2, 5))
@@ -393,7 +384,7 @@ test "each arrow moves the cursor to the cell next to it" {
 }
 
 test "only a press of the left button is a click" {
-  var player = Player.new()
+  var player = Player.in_level("Dust")
   before = player.look()
   act: tui.MouseAction = each(:release(:left), :drag(:left), :press(:right))
   player.session.send_event(:mouse(tui.MouseEvent { act, column: 8, row: 14, mods: :plain }))
@@ -402,7 +393,7 @@ test "only a press of the left button is a click" {
 }
 
 test "the words and signs on every screen can be read on every color terminal" {
-  var player = Player.new()
+  var player = Player.in_level("Dust")
   _ = player.press(
     each(
       "",
@@ -426,10 +417,9 @@ test "the words and signs on every screen can be read on every color terminal" {
 }
 
 test "every level is won by giving the boxed entry the color that the hint names" {
-  index = each(0..levels.all.size)
-  var player = Player.new()
-  player.game.open_level(index)
-  for _ in 0..levels.all[index].allowance {
+  played = each(levels.all)
+  var player = Player.in_level(played.title)
+  for _ in 0..played.allowance {
     words = player.press("h")
     named = Color.all.first_where(color => words.contains("entry gives {color.name}.")) else break
     for _ in 0..2 {
@@ -441,7 +431,7 @@ test "every level is won by giving the boxed entry the color that the hint names
 }
 
 test "the menu highlights the level that Enter opens, and ticks only those that were won" {
-  var player = Player.new()
+  var player = Player.in_level("Dust")
   menu = player.press("nh q{down}")
   expect menu.count("✓") == 1 and menu.contains("✓   2  Close the gap")
   expect ui.highlighted_text(player.render()).trim() == "3  Move the stripe"
@@ -451,7 +441,7 @@ test "the menu highlights the level that Enter opens, and ticks only those that 
 fn Player.top_of_picture(edit self) -> List<Color> { @screen().picture(12, 4, 68, 1)[0] }
 
 test "in the playground, s changes only the start, and x only the table" {
-  var player = Player.new()
+  var player = Player.in_level("Dust")
   _ = player.press("w")
   expect player.top_of_picture().count(color => color == :gold) > 1
   expect player.press("s").contains("Playground: Rule 204")
@@ -469,30 +459,24 @@ test "in the playground, s changes only the start, and x only the table" {
   expect player.press(each("q", "w", "\x1b")).contains("Level 1: Dust")
 }
 
-type Place = menu | level | history | playground | workshop | small_window
-
-// The player has an edit to take back, so that every key has something to do.
-fn Player.at(place: Place) -> Player {
-  var player = Player.new()
-  player.game.open_level(7)
-  _ = player.press("h ")
-  match place {
-    :menu => _ = player.press("q")
-    :level => {}
-    :history => _ = player.press("\t")
-    :playground => _ = player.press("w")
-    :workshop => _ = player.press("m[\t")
-    :small_window => player.session.resize((79, 24))
-  }
-
-  _ = player.look()
-  player
+// These keys lead to each place from a level.
+table Place    | keys: Str {
+  menu         | "q"
+  level        | ""
+  history      | "\t"
+  playground   | "w"
+  workshop     | "m[\t"
+  small_window | ""
 }
 
-// Returns what the player sees after these keys, or none if the game has ended.
+// Returns what the player sees after these keys, or none if the game has ended. They have an edit
+// to take back, so that every key has something to do.
 fn outcome(place: Place, keys: Str) -> Text? {
   with Random = FakeRandom.new() {
-    var player = Player.at(place)
+    var player = Player.in_level("Meet halfway")
+    _ = player.press("h {place.keys}")
+    if place == :small_window { player.session.resize((79, 24)) }
+    _ = player.look()
     text = player.press(keys)
     if player.session.has_quit() { none } else { text }
   }
@@ -557,12 +541,10 @@ fn message_on(screen: Str) -> Text {
 }
 
 test "every level shows its task, and its lesson only once it's won" {
-  index = each(0..levels.all.size)
-  played = levels.all[index]
-  var player = Player.new()
-  player.game.open_level(index)
+  played = each(levels.all)
+  var player = Player.in_level(played.title)
   expect message_on(player.look()) == played.task
-  while player.press("h").contains("Hint") { _ = player.press(" ") }
+  player.win_by_hints()
   expect message_on(player.look()) == "Solved! {played.lesson}"
 }
 
@@ -582,15 +564,14 @@ test "the status line describes the boxed entry, and the help says where Tab goe
 }
 
 test "a click beside the menu's list opens nothing" {
-  var player = Player.at_menu((100, 30))
+  var player = Player.at_menu(size: (100, 30))
   before = player.look()
   (column, row) = each((9, 12), (38, 12), (20, 11), (20, 24))
   expect player.click(column, row) == before
 }
 
 test "the table's heading and labels, and the status line, show wherever the box is" {
-  var player = Player.new()
-  player.game.open_level(each(0, 7))
+  var player = Player.in_level(each("Dust", "Meet halfway"))
   _ = player.press(each("", "w"))
   entries = player.screen().rule_table()
   for entry in entries {
@@ -644,7 +625,7 @@ test "every screen mentions its help, which lists every key that does something 
 }
 
 test "a key or a double click only closes the help" {
-  var player = Player.new()
+  var player = Player.in_level("Dust")
   before = player.press(each("", "\t ", "w", "q"))
   expect player.press("?").contains("Keys in ")
   expect player.press(each(useful_keys)) == before

@@ -11,7 +11,7 @@ fn Player.marked(edit self) -> List<Bool> {
 }
 
 test "the workshop opens on a copy of the level's table and histories, with no goals" {
-  var player = Player.in_level(each(1..=levels.all.size))
+  var player = Player.in_level(each(levels.all).title)
   before = player.press("h ")
   level = player.screen()
   expect player.press("m").starts_with(" Workshop")
@@ -25,7 +25,7 @@ test "the workshop opens on a copy of the level's table and histories, with no g
 }
 
 test "a visitor tries a row of their own, and the level keeps its table and its undos" {
-  var player = Player.in_level(3)
+  var player = Player.in_level("Move the stripe")
   player.set_entries("G..>G .GG>.")
   won = player.look()
   _ = player.press("m")
@@ -44,7 +44,7 @@ test "a visitor tries a row of their own, and the level keeps its table and its 
 }
 
 test "a refused change says why" {
-  var player = Player.in_level(7)
+  var player = Player.in_level("Seashell")
   _ = player.press("m")
   for example in 0..3 {
     _ = player.click_cell(example, 1, 5)
@@ -67,7 +67,7 @@ test "a refused change says why" {
 }
 
 test "Space and Enter change a starting cell, or the entry that made any other" {
-  var player = Player.in_level(8)
+  var player = Player.in_level("Meet halfway")
   _ = player.press("m\t{up}{left}{each(" ", "\r")}")
   expect player.rows(0)[0] == "B....B"
   expect player.press(backspace).contains("No entry made")
@@ -78,13 +78,13 @@ test "Space and Enter change a starting cell, or the entry that made any other" 
 }
 
 test "a click below a history does nothing" {
-  var player = Player.new()
+  var player = Player.in_level("Dust")
   before = player.press("m")
   expect player.click(50, each(9, 10)) == before
 }
 
 test "leaving asks first if there are changes, and only y loses them" {
-  var player = Player.new()
+  var player = Player.in_level("Dust")
   level = player.look()
   changed = player.press("m{each(" ", "+", "[", "\t{up} ")}")
   asked = player.press(each("q", "\x1b"))
@@ -95,7 +95,7 @@ test "leaving asks first if there are changes, and only y loses them" {
 }
 
 test "staying in the workshop clears the notice that was showing before the question" {
-  var player = Player.new()
+  var player = Player.in_level("Dust")
   changed = player.press("m ")
   expect player.press("]").contains("at most 30 cells")
   expect player.press("qn") == changed
@@ -111,7 +111,7 @@ test "whatever is done in the workshop, its histories follow its table, and no l
   level_choice: u8,
   actions: Actions,
 ) {
-  var player = Player.in_level(1 + level_choice % levels.all.size)
+  var player = Player.in_level(levels.all[level_choice % levels.all.size].title)
   _ = player.press("h m")
   before = copy player.game.puzzles
   for action in actions {
@@ -138,7 +138,7 @@ test "whatever is done in the workshop, its histories follow its table, and no l
 }
 
 test "a kept puzzle follows level 12, and plays like any other" {
-  var player = Player.new()
+  var player = Player.in_level("Dust")
   player.set_entries(".G.>.")
   menu = player.press("mkQuick Hum 2\r")
   expect player.highlighted() == "13  Quick Hum 2" and menu.count("✓") == 0
@@ -161,7 +161,7 @@ test "a kept puzzle follows level 12, and plays like any other" {
 }
 
 test "a puzzle that's won before it's touched is refused" {
-  var player = Player.new()
+  var player = Player.in_level("Dust")
   expect player.press("mk").contains("would already be won")
   player.set_entries(samples.flips)
   for example in [2, 1, 0] {
@@ -175,23 +175,22 @@ test "a puzzle that's won before it's touched is refused" {
 }
 
 test "a kept puzzle starts with every cell staying as it is, and allows the entries that were used" {
-  (number, changes, allowance, goals) = each(
-    (8, "G..>G BBB>.", 1, ["GGGG.B", "GGGGG.B", ".GGGG.B."]),
-    (10, "", 11, ["....GBB", "...GBG.", "....G.G"]),
+  (title, changes, allowance, goals) = each(
+    ("Meet halfway", "G..>G BBB>.", 1, ["GGGG.B", "GGGGG.B", ".GGGG.B."]),
+    ("Broken conveyor", "", 11, ["....GBB", "...GBG.", "....G.G"]),
   )
-  var player = Player.in_level(number)
+  var player = Player.in_level(title)
   _ = player.press("m")
   player.set_entries(changes)
   expect player.press("kMine\r\r").contains("Edits used: 0 of {allowance}")
   expect player.goals().join(" ") == goals.join(" ")
   expect player.screen().rule_table().all(line => line.result == line.entry.own)
-  while player.press("h").contains("Hint") { _ = player.press(" ") }
-  expect player.look().contains("Solved!")
+  player.win_by_hints()
 }
 
 test "while a name is typed, every printable character is only text" {
   char = Char(u8(each(32..127)))
-  var player = Player.new()
+  var player = Player.in_level("Dust")
   _ = player.press("m ka{char}B\r")
   expect player.highlighted() == "13  a{char}B"
 }
@@ -205,12 +204,12 @@ test "a name loses the spaces at its ends, and what can't be in it" {
     ("aé\t{up}b", "ab"),
     ("\x1b[200~ Past\red \x1b[201~", "Pasted"),
   )
-  var player = Player.new()
+  var player = Player.in_level("Dust")
   expect player.press("m k{keys}\r").contains("Kept “{name}”")
 }
 
 test "the visitor is told why a name or a character is refused" {
-  var player = Player.new()
+  var player = Player.in_level("Dust")
   refused = player.press("m k{each("\r", "  \r", "é", "1234567890123456789")}")
   expect refused.contains("Type a name: ")
     and refused.contains("1 to 18 printable ASCII characters.")
@@ -218,7 +217,7 @@ test "the visitor is told why a name or a character is refused" {
 }
 
 test "Esc goes back from the name to the workshop as it was, and clicks do nothing meanwhile" {
-  var player = Player.new()
+  var player = Player.in_level("Dust")
   before = player.press("m ")
   naming = player.press("kAb")
   expect naming.contains("Type a name: Ab_") and player.click(8, 14) == naming
@@ -227,7 +226,7 @@ test "Esc goes back from the name to the workshop as it was, and clicks do nothi
 }
 
 test "every reason for a failed save can be read whole, with the answers" {
-  var player = Player.in_level(each(1, 12))
+  var player = Player.in_level(each("Dust", "Take away"))
   _ = player.press("m")
   made = samples.kept_dust("Mine")
   for reason in FsError.all {
