@@ -1,6 +1,7 @@
 // These tests give a head start by the workshop's keys, and read the screen back.
+import ./keyboard { backspace, up }
 import ./levels
-import ./player { Player, backspace, up }
+import ./player { Player }
 import ./rule { Color, Entry, Row, Rule }
 import ./samples
 import ./screen_reader { neighborhood }
@@ -177,10 +178,6 @@ test "the workshop and its help mention b, and both still fit" {
 type Table = Map<Entry, Color>
 data Tables { present: Table, starting: Table }
 
-fn Player.read_table(edit self) -> Table {
-  Map.of(@screen().rule_table(), line => (line.entry, line.result))
-}
-
 fn Tables.is_starred(self, entry: Entry) -> Bool { @present.get(entry) != @starting.get(entry) }
 
 // Returns the last row, and the entries that produced some cell on the way.
@@ -212,10 +209,10 @@ fn Player.expect_kept(edit self, tables: Tables) {
   }
 
   @keep_and_open(edits.size)
-  expect @read_table() == tables.starting
+  expect @screen().results() == tables.starting
   expect @screen().histories().map(history => history.goal) == goals
   @win_by_hints()
-  expect @press("r").contains("Edits used: 0 of") and @read_table() == tables.starting
+  expect @press("r").contains("Edits used: 0 of") and @screen().results() == tables.starting
 }
 
 type Move = change(u8) | put_back(u8) | begin_here | undo
@@ -229,7 +226,8 @@ test "the tables, the stars and the kept puzzle follow a plain version of the ke
   _ = player.press("h m")
   lines = player.screen().rule_table()
   still = Map.of(lines, line => (line.entry, line.entry.own))
-  var tables = Tables { present: player.read_table(), starting: still }, earlier = List<Tables>()
+  var tables = Tables { present: player.screen().results(), starting: still }
+  var earlier = List<Tables>()
   for move in moves {
     before = copy tables
     match move {

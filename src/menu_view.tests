@@ -1,13 +1,7 @@
 import ./design
-import ./player { Player, down, up }
+import ./keyboard { down, end_key, home_key, page_down, page_up, up, wheel_down, wheel_up }
+import ./player { Player }
 import ./samples { kept_dust }
-
-const page_up = "\x1b[5~"
-const page_down = "\x1b[6~"
-const home_key = "\x1b[H"
-const end_key = "\x1b[F"
-const wheel_up = "\x1b[<64;9;12M"
-const wheel_down = "\x1b[<65;9;12M"
 
 // Each name is as long as one can be.
 fn name_of(number: Int) -> design.Name { "Puzzle {number}".pad_end(18, '!') }

@@ -5,15 +5,8 @@ import ./app { App }
 import ./levels
 import ./rule
 import ./samples
-import ./screen_reader { Screen, TableLine }
+import ./screen_reader { Screen }
 import ./view
-
-pub const up = "\x1b[A"
-pub const down = "\x1b[B"
-pub const right = "\x1b[C"
-pub const left = "\x1b[D"
-pub const backspace = "\x7f"
-pub const delete = "\x1b[3~"
 
 pub type Player { pub game: App, pub session: ui.Session }
 
@@ -54,8 +47,16 @@ pub fn Player.click(edit self, column: Int, row: Int) -> Text {
   @look()
 }
 
-pub fn boxed_line(screen: Screen) -> TableLine? {
-  screen.rule_table().first_where(line => line.is_boxed)
+// A generated key or click.
+pub type Action = key(u8) | click(u8, u8)
+pub type Actions = List<Action> where it.size <= 40
+
+// Presses one of these keys, or clicks somewhere on the stage.
+pub fn Player.act(edit self, action: Action, keys: [Text]) -> Text {
+  match action {
+    :key(choice) => @press(keys[choice % keys.size])
+    :click(column, row) => @click(column % 80, row % 24)
+  }
 }
 
 // Clicks a cell of a history, wherever it's drawn.
@@ -88,7 +89,7 @@ pub fn Player.win_by_hints(edit self) {
 
 // Returns a history's rows as they're written in a level.
 pub fn Player.rows(edit self, example: Size) -> List<Text> {
-  @screen().histories()[example].rows.map(cells => rule.row_text(cells.map(cell => cell.color)))
+  @screen().histories()[example].colors().map(row => rule.row_text(row))
 }
 
 pub fn Player.goals(edit self) -> List<Text> {

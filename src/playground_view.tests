@@ -16,7 +16,7 @@ test "the picture is the history of the table beside it, on every terminal" {
   var shown = Playground.new(Attempt.new(titled(title)), seed)
   shown.randomize(seed)
   screen = seen_on(:true_color, shown)
-  results = Map.of(screen.rule_table(), line => (line.entry, line.result))
+  results = screen.results()
   rows = screen.picture(left, 4, 80 - left, 36)
   expect rows[0] == shown.history(80 - left, 0)[0]
   expect Set.of(rows[0]).size == shown.palette.size

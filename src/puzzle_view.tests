@@ -7,7 +7,7 @@ import ./levels
 import ./puzzle { Command }
 import ./rule { Entry, Row }
 import ./samples { Dice, level_board, solved, titled }
-import ./screen_reader { Screen, neighborhood }
+import ./screen_reader { Screen, message_on, neighborhood }
 
 fn drawn(shown: Puzzle, has_colors: Bool = true) -> Frame {
   var frame = paint.blank((80, 24))
@@ -21,7 +21,7 @@ fn seen_on(terminal: ColorSupport, shown: Puzzle) -> Screen {
 
 // Works out a history from the table that's on the screen, as a player could by hand.
 fn by_hand(screen: Screen, start: Row, steps: Size) -> List<Row> {
-  results = Map.of(screen.rule_table(), line => (line.entry, line.result))
+  results = screen.results()
   var rows = [start] + List<Row>()
   for step in 0..steps {
     rows.push(List.filled_by(start.size, column => {
@@ -103,7 +103,7 @@ test "every level shows its table, histories and goals in their colors, on every
 
 test "gold closes a gap from the left, and blue from the right" {
   screen = seen_on(each(screen_reader.terminals), solved(titled("Meet halfway")))
-  expect screen.histories()[0].rows[..3].map(cells => cells.map(cell => cell.color))
+  expect screen.histories()[0].colors()[..3]
     == ["G....B", "GG..BB", "GGGBBB"].map(row => rule.parse_row(row))
 }
 
@@ -144,7 +144,7 @@ fn expect_playable(made: Draft) {
     frame = drawn(shown)
     expect_drawn(shown, Screen.new(frame))
     message = if shown.attempt.is_won() { "Solved! {kept.lesson}" } else { kept.task }
-    expect frame.text().lines()[1..3].map(line => line.trim()).join(" ").trim() == message
+    expect message_on(frame.text()) == message
   }
 }
 

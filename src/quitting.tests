@@ -1,6 +1,7 @@
 // These tests press q in the menu, with and without something to lose.
+import ./keyboard { down, wheel_down }
 import ./levels
-import ./player { Player, down }
+import ./player { Player }
 
 // Close the gap isn't won by this edit.
 fn with_an_edit() -> Player {
@@ -33,7 +34,7 @@ test "q asks if a level has a tick, and only y quits" {
   menu = player.press("\r\t rq")
   asked = player.press("q")
   expect player.is_asked()
-  for keys in ["q", "\r", down, "?", "\x1b[<65;9;12M"] { expect player.press(keys) == asked }
+  for keys in ["q", "\r", down, "?", wheel_down] { expect player.press(keys) == asked }
   expect player.click(8, 13) == asked
   expect player.press(each("n", "N", "\x1b")) == menu and not player.session.has_quit()
   _ = player.press(each("qy", "qY"))

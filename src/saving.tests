@@ -3,6 +3,7 @@ import file_details
 import io
 import extra/tui { Frame }
 import server/scenarios { HostProcess, becomes_true, read_file, start_command, write_file }
+import ./keyboard { down, end_key, home_key, right, up }
 import ./main
 import ./rule
 import ./screen_reader { Screen }
@@ -25,17 +26,14 @@ fn start_game(arguments: Str = "--puzzles puzzles") -> HostProcess {
   game
 }
 
-const end_key = "\x1b[F"
-
 // From the menu, these go to Dust and make a puzzle in its workshop.
-const to_dust = "\x1b[H\r"
+const to_dust = "{home_key}\r"
 const make_sweep = to_dust + "h m"
 
 // This makes the same puzzle, and leaves Dust untouched.
 const make_sweep_in_workshop = to_dust + "m\t "
 
-const make_flips =
-  to_dust + "m" + " \x1b[B".repeat(8) + "\t" + ("\x1b[C".repeat(10) + "-").repeat(2)
+const make_flips = to_dust + "m" + " {down}".repeat(8) + "\t" + (right.repeat(10) + "-").repeat(2)
 
 const sweep_line = `"One" | ..G..GGG.. 3 | .GG..G..G. 3 | G..GGGG..G 3 | .G.>. | 2 colors`
 
@@ -75,7 +73,7 @@ test "a head start comes back in the next game, after a puzzle that has none" wi
     write_file("puzzles", sweep_line)
 
     // The hint left .G. selected, and G.. is two entries above it.
-    press(start_game(), "{make_sweep}b\x1b[A\x1b[A kBb\r", "Saved “Bb”")
+    press(start_game(), "{make_sweep}b{up}{up} kBb\r", "Saved “Bb”")
     scenarios.power_loss()
     expect read_file("puzzles")
       == "{sweep_line}\n{sweep_line.replace("One", "Bb").replace(".G.>.", ".G.>. then G..>G")}\n"
@@ -196,7 +194,7 @@ test "n or Esc after a failed save gives the workshop as it was, with its undos"
     expect screen_after(game, each("n", "N", "\x1b")) == made
     expect screen_after(game, "u").contains("│· ██· →██│")
     expect screen_after(game, "u").contains("nothing to undo")
-    expect screen_after(game, "\x1b[A".repeat(5)) == untouched
+    expect screen_after(game, up.repeat(5)) == untouched
     press(game, "qq", "0 of 12 solved")
   })
 }

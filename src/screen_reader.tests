@@ -169,6 +169,13 @@ pub fn Screen.rule_table(self) -> List<TableLine> {
   lines
 }
 
+pub fn Screen.boxed_line(self) -> TableLine? { @rule_table().first_where(line => line.is_boxed) }
+
+// The color that the table gives each entry.
+pub fn Screen.results(self) -> Map<Entry, Color> {
+  Map.of(@rule_table(), line => (line.entry, line.result))
+}
+
 // An example. `column` and `row` are where its first cell is.
 pub data History {
   rows: List<List<Cell>>,
@@ -179,6 +186,8 @@ pub data History {
   column: Int,
   row: Int,
 }
+
+pub fn History.colors(self) -> List<List<Color>> { @rows.map(cells => colors_of(cells)) }
 
 pub fn Screen.histories(self) -> List<History> {
   var found = List<History>()
@@ -240,4 +249,9 @@ pub fn Screen.textured_picture(
       else => panic("that isn't one cell's texture")
     }
   }))
+}
+
+// The two lines below the title, as one text.
+pub fn message_on(screen: Str) -> Text {
+  screen.lines()[1..3].map(line => line.trim()).join(" ").trim()
 }

@@ -1,10 +1,13 @@
 import clock { FakeRandom }
 import ./board { Spot }
+import ./keyboard {
+  backspace, delete, down, end_key, home_key, left, page_down, page_up, right, up, useful_keys,
+}
 import ./level { Level }
 import ./levels
-import ./player { Player, backspace, boxed_line, delete, down, left, right, up }
+import ./player { Actions, Player }
 import ./rule { Color, Entry }
-import ./screen_reader { TableLine }
+import ./screen_reader { TableLine, message_on }
 
 fn screen_after(keys: Str) -> Text {
   var player = Player.in_level("Dust")
@@ -179,21 +182,10 @@ test "Triangles won by Rule 122 is called that in the lesson and in the playgrou
   expect player.press("w").contains("Playground: Rule 122")
 }
 
-// Arrows, and every other key that does something.
-const useful_keys: List<Text> =
-  [up, down, right, left, backspace] + "\t \rhurnpwsxq?m+-[]ykb".char_list().map(key => "{key}")
-
-type Action = key(u8) | click(u8, u8)
-type Actions = List<Action> where it.size <= 40
-
 test "no keys or clicks break the game" (level_choice: u8, actions: Actions) {
   var player = Player.in_level(levels.all[level_choice % levels.all.size].title)
   for action in actions {
-    screen = match action {
-      :key(choice) => player.press(useful_keys[choice % useful_keys.size])
-      :click(column, row) => player.click(column % 80, row % 24)
-    }
-
+    screen = player.act(action, useful_keys)
     if player.session.has_quit() { return }
     if player.game.screen is :puzzle and player.game.focus is not :help {
       // The stars, the verdicts and the banner all tell the same story.
@@ -210,19 +202,19 @@ test "a click on any cell that's shown boxes the entry for the three cells above
   _ = player.press("h h ")
   histories = player.screen().histories()
   for index, history in histories {
-    rows = history.rows.map(cells => cells.map(cell => cell.color))
+    rows = history.colors()
     for step, row in rows {
       for column, color in row {
         words = player.click(history.column + 2 * column + step % 2, history.row + step)
         screen = player.screen()
         expect screen.histories()[index].rows[step][column].mark == "[]"
         if step == 0 {
-          expect boxed_line(screen) is none
+          expect screen.boxed_line() is none
           continue
         }
 
         entry = screen_reader.neighborhood(rows[step - 1], column)
-        expect boxed_line(screen).map(line => (line.entry, line.result)) == (entry, color)
+        expect screen.boxed_line().map(line => (line.entry, line.result)) == (entry, color)
         verb = if color == entry.own { "stays" } else { "becomes" }
         expect words.contains(
           "{entry.own.name} between {entry.left.name} and {entry.right.name} {verb} {color.name}."
@@ -303,7 +295,7 @@ fn expect_plain_tables(first_title: Str, moves: [Move]) {
       :click_entry(choice) => {
         line = lines[choice % lines.size]
         _ = player.click(line.column - 1, line.row)
-        expect boxed_line(player.screen())?.entry == line.entry
+        expect player.screen().boxed_line()?.entry == line.entry
       }
       :click_result(choice) => {
         line = lines[choice % lines.size]
@@ -312,7 +304,7 @@ fn expect_plain_tables(first_title: Str, moves: [Move]) {
       }
       :stroke(stroke) => {
         _ = player.press(stroke.keys)
-        match (stroke, boxed_line(screen)) {
+        match (stroke, screen.boxed_line()) {
           (:space | :enter, some(line)) => model.change(line)
           (:backspace_key | :delete_key, some(line)) =>
             model.set(line.entry, model.start_color(line.entry))
@@ -327,7 +319,7 @@ fn expect_plain_tables(first_title: Str, moves: [Move]) {
 
     screen = player.screen()
     wanted = models[current]
-    expect Map.of(screen.rule_table(), line => (line.entry, line.result)) == wanted.present()
+    expect screen.results() == wanted.present()
     words = player.look()
     expect words.contains("Edits used: {wanted.edits(wanted.present())} of {wanted.allowance}")
     expect words.contains("Solved!") == screen.histories().all(history => history.is_met)
@@ -370,7 +362,7 @@ test "each arrow moves the box to the entry next to it, in a level and in the pl
   _ = player.click(18, 13)
   (key, column, row) = each((up, 19, 11), (down, 19, 15), (left, 8, 13), (right, 30, 13))
   _ = player.press(key)
-  expect boxed_line(player.screen()).map(line => (line.column, line.row)) == (column, row)
+  expect player.screen().boxed_line().map(line => (line.column, line.row)) == (column, row)
   expect player.screen().rule_table().map(line => line.result) == before
 }
 
@@ -423,7 +415,7 @@ test "every level is won by giving the boxed entry the color that the hint names
     words = player.press("h")
     named = Color.all.first_where(color => words.contains("entry gives {color.name}.")) else break
     for _ in 0..2 {
-      if boxed_line(player.screen())?.result != named { _ = player.press(" ") }
+      if player.screen().boxed_line()?.result != named { _ = player.press(" ") }
     }
   }
 
@@ -535,11 +527,6 @@ test "clicks work soon after a level is opened by one, and a quick second click 
   expect player.click(8, 14).contains("Edits used: 0 of 1")
 }
 
-// The two lines below the title, as one text.
-fn message_on(screen: Str) -> Text {
-  screen.lines()[1..3].map(line => line.trim()).join(" ").trim()
-}
-
 test "every level shows its task, and its lesson only once it's won" {
   played = each(levels.all)
   var player = Player.in_level(played.title)
@@ -576,7 +563,7 @@ test "the table's heading and labels, and the status line, show wherever the box
   entries = player.screen().rule_table()
   for entry in entries {
     lines = player.click(entry.column - 1, entry.row).lines()
-    expect boxed_line(player.screen())?.entry == entry.entry
+    expect player.screen().boxed_line()?.entry == entry.entry
     expect lines[3] == " your rule (L left, S self, R right)"
     expect lines[22].starts_with(" This entry: ") and lines[22].ends_with(".")
 
@@ -599,10 +586,10 @@ const named_keys: List<(Text, Text)> = [
   (backspace, "Backspace"),
   (delete, "Delete"),
   ("\x1b[2~", "Insert"),
-  ("\x1b[H", "Home"),
-  ("\x1b[F", "End"),
-  ("\x1b[5~", "PgUp"),
-  ("\x1b[6~", "PgDn"),
+  (home_key, "Home"),
+  (end_key, "End"),
+  (page_up, "PgUp"),
+  (page_down, "PgDn"),
   ("\x1bOP", "F1"),
 ]
   + List

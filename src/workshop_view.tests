@@ -1,7 +1,8 @@
 // These tests use the workshop by its keys and clicks, and read the screen back.
 import system { FsError }
+import ./keyboard { backspace, delete, down, left, right, up }
 import ./levels
-import ./player { Player, backspace, boxed_line, down, left, right, up }
+import ./player { Actions, Player }
 import ./rule { Entry, Rule }
 import ./samples
 import ./screen_reader
@@ -33,7 +34,7 @@ test "a visitor tries a row of their own, and the level keeps its table and its 
   expect player.press("--").contains("Steps: 3   Cells used: 30 of 30")
   expect player.rows(0) == [".GGG..G...", "..GGG.GG..", "...GG..GG.", "....GG..GG"]
   _ = player.click_cell(0, 1, 6)
-  expect boxed_line(player.screen())?.entry == Entry { left: :empty, own: :gold, right: :empty }
+  expect player.screen().boxed_line()?.entry == Entry { left: :empty, own: :gold, right: :empty }
 
   _ = player.press("uuu")
   expect player.rows(0)[0] == ".GGG......" and player.rows(0).size == 6
@@ -73,7 +74,7 @@ test "Space and Enter change a starting cell, or the entry that made any other" 
   expect player.press(backspace).contains("No entry made")
   _ = player.press("{down}{each(" ", "\r")}={each("+", "=")}")
   expect player.rows(0)[1] == "......" and player.rows(0).size == 8
-  _ = player.press(each(backspace, "\x08", "\x1b[3~"))
+  _ = player.press(each(backspace, "\x08", delete))
   expect player.rows(0)[1] == "B....B"
 }
 
@@ -104,9 +105,6 @@ test "staying in the workshop clears the notice that was showing before the ques
 const workshop_keys: List<Text> =
   [up, down, right, left, backspace] + "\t \rub+-[[]]".char_list().map(key => "{key}")
 
-type Action = key(u8) | click(u8, u8)
-type Actions = List<Action> where it.size <= 30
-
 test "whatever is done in the workshop, its histories follow its table, and no level changes" (
   level_choice: u8,
   actions: Actions,
@@ -115,17 +113,13 @@ test "whatever is done in the workshop, its histories follow its table, and no l
   _ = player.press("h m")
   before = copy player.game.puzzles
   for action in actions {
-    _ = match action {
-      :key(choice) => player.press(workshop_keys[choice % workshop_keys.size])
-      :click(column, row) => player.click(column % 80, row % 24)
-    }
-
+    _ = player.act(action, workshop_keys)
     screen = player.screen()
-    results = Map.of(screen.rule_table(), line => (line.entry, line.result))
+    results = screen.results()
     expect screen.histories().size == 3
       and screen.histories().count(history => history.is_marked) == 1
     for history in screen.histories() {
-      rows = history.rows.map(cells => cells.map(cell => cell.color))
+      rows = history.colors()
       for step in 1..rows.size {
         for column, color in rows[step] {
           expect results.get(screen_reader.neighborhood(rows[step - 1], column)) == color
