@@ -42,6 +42,12 @@ pub fn Player.press(edit self, keys: Str) -> Text {
   @look()
 }
 
+// Returns the text on the screen after these keys are typed in Dust, in a new game.
+pub fn dust_after(keys: Str) -> Text {
+  var player = Player.in_level("Dust")
+  player.press(keys)
+}
+
 pub fn Player.click(edit self, column: Int, row: Int) -> Text {
   @session.send_event(:mouse(tui.MouseEvent { act: :press(:left), column, row, mods: :plain }))
   @look()

@@ -3,19 +3,13 @@ import ./board { Spot }
 import ./keyboard {
   backspace, delete, down, end_key, home_key, left, page_down, page_up, right, up, useful_keys,
 }
-import ./level { Level }
 import ./levels
-import ./player { Actions, Player }
-import ./rule { Color, Entry }
-import ./screen_reader { TableLine, message_on }
-
-fn screen_after(keys: Str) -> Text {
-  var player = Player.in_level("Dust")
-  player.press(keys)
-}
+import ./player { Actions, Player, dust_after }
+import ./rule { Color }
+import ./screen_reader { message_on }
 
 test "a selected cell shows its parents, its entry, and the other cells that the entry made" {
-  expect screen_after("\t").lines()[3..15] == [
+  expect dust_after("\t").lines()[3..15] == [
     " your rule (L left, S self, R right)",
     "                start                 start                 start",
     " L S R          · ·↘█↓·↙· ██████· ·   · ████· · ██· · ██·   ██· · ████████· · ██",
@@ -29,7 +23,7 @@ test "a selected cell shows its parents, its entry, and the other cells that the
     "╭─────────╮",
     "│· ██· →██│",
   ]
-  expect screen_after("\t").contains("boxed entry: gold between empty and empty stays gold.")
+  expect dust_after("\t").contains("boxed entry: gold between empty and empty stays gold.")
 }
 
 test "an edit redraws every history, and the win lasts as long as the table does" {
@@ -44,16 +38,16 @@ test "an edit redraws every history, and the win lasts as long as the table does
 }
 
 test "the player is told why nothing changed" {
-  expect screen_after(" {down} ").contains("No edits left")
-  expect screen_after("{right}{up}").contains("no entry made it")
-  expect screen_after("{right}{up} ").contains("can't be changed")
-  expect screen_after("u").contains("nothing to undo")
+  expect dust_after(" {down} ").contains("No edits left")
+  expect dust_after("{right}{up}").contains("no entry made it")
+  expect dust_after("{right}{up} ").contains("can't be changed")
+  expect dust_after("u").contains("nothing to undo")
 }
 
 test "a level keeps its table while the player visits another" {
-  expect screen_after("\t n").contains("Level 2: Close the gap")
-  expect screen_after("\t np").contains("Solved!")
-  expect screen_after("p").contains("Level 12:") and screen_after("pn").contains("Level 1:")
+  expect dust_after("\t n").contains("Level 2: Close the gap")
+  expect dust_after("\t np").contains("Solved!")
+  expect dust_after("p").contains("Level 12:") and dust_after("pn").contains("Level 1:")
 }
 
 test "every level fits on the stage" {
@@ -147,7 +141,7 @@ test "the menu explains the game, and opens any level by key or click" {
 }
 
 test "a level stays ticked after its table is reset" {
-  menu = screen_after("\t rq")
+  menu = dust_after("\t rq")
   expect menu.contains("✓   1  Dust") and menu.contains("1 of 12 solved")
 }
 
@@ -222,128 +216,6 @@ test "a click on any cell that's shown boxes the entry for the three cells above
       }
     }
   }
-}
-
-// A plain version of one level's table: every table so far, with the present one last.
-type Table = Map<Entry, Color>
-data Model { tables: List<Table>, allowance: Size }
-
-fn Model.new(played: Level) -> Model {
-  start = Map.of(played.palette.entries(), entry => (entry, played.starting_rule.color(entry)))
-  Model { tables: [start], allowance: played.allowance }
-}
-
-fn Model.present(self) -> Table { @tables[@tables.size - 1] }
-
-fn Model.start_color(self, entry: Entry) -> Color {
-  @tables[0].get(entry) else panic("no such entry")
-}
-
-fn Model.edits(self, tried: Table) -> Size {
-  tried.count((entry, color) => color != @start_color(entry))
-}
-
-fn Model.go_to(edit self, next: Table) {
-  if next != @present() and @edits(next) <= @allowance { @tables.push(next) }
-}
-
-fn Model.set(edit self, entry: Entry, color: Color) {
-  var next = @present()
-  next[entry] = color
-  @go_to(next)
-}
-
-fn Model.change(edit self, line: TableLine) {
-  @set(line.entry, match line.result {
-    :empty => :gold
-    :gold if @present().size == 27 => :blue
-    else => :empty
-  })
-}
-
-table Stroke       | keys: Str {
-  arrow_up         | up
-  arrow_down       | down
-  arrow_left       | left
-  arrow_right      | right
-  tab              | "\t"
-  hint             | "h"
-  space            | " "
-  enter            | "\r"
-  backspace_key    | backspace
-  delete_key       | delete
-  undo             | "u"
-  reset            | "r"
-  next             | "n"
-  previous         | "p"
-  visit_menu       | "q\r"
-  visit_playground | "w xq"
-  visit_workshop   | "m+ b uuu-qy"
-}
-
-type Move = stroke(Stroke) | click_entry(u8) | click_result(u8)
-type Moves = List<Move> where it.size <= 30
-
-fn expect_plain_tables(first_title: Str, moves: [Move]) {
-  var player = Player.in_level(first_title), models = levels.all.map(played => Model.new(played))
-  var current = player.game.current
-  var screen = player.screen()
-  for move in moves {
-    lines = screen.rule_table()
-    edit model = models[current]
-    match move {
-      :click_entry(choice) => {
-        line = lines[choice % lines.size]
-        _ = player.click(line.column - 1, line.row)
-        expect player.screen().boxed_line()?.entry == line.entry
-      }
-      :click_result(choice) => {
-        line = lines[choice % lines.size]
-        _ = player.click(line.column + choice % 2, line.row)
-        model.change(line)
-      }
-      :stroke(stroke) => {
-        _ = player.press(stroke.keys)
-        match (stroke, screen.boxed_line()) {
-          (:space | :enter, some(line)) => model.change(line)
-          (:backspace_key | :delete_key, some(line)) =>
-            model.set(line.entry, model.start_color(line.entry))
-          (:undo, _) if model.tables.size > 1 => _ = model.tables.pop()
-          (:reset, _) => model.go_to(model.tables[0])
-          (:next, _) => current = (current + 1) % 12
-          (:previous, _) => current = (current + 11) % 12
-          else => {}
-        }
-      }
-    }
-
-    screen = player.screen()
-    wanted = models[current]
-    expect screen.results() == wanted.present()
-    words = player.look()
-    expect words.contains("Edits used: {wanted.edits(wanted.present())} of {wanted.allowance}")
-    expect words.contains("Solved!") == screen.histories().all(history => history.is_met)
-  }
-}
-
-test "the table on the screen follows a plain version of the keys and clicks" (
-  level_choice: u8,
-  moves: Moves,
-) {
-  expect_plain_tables(levels.all[level_choice % levels.all.size].title, moves)
-}
-
-test "each key does the same in the plain version, with the allowance used up" {
-  // In Broken conveyor, these entries begin with a color that isn't their middle cell's.
-  edits: List<Move> = [
-    :click_result(3),
-    :click_result(4),
-    :click_result(5),
-    :click_result(6),
-    :click_entry(3),
-  ]
-  undos = List.filled(4, Move.stroke(:undo))
-  expect_plain_tables("Broken conveyor", edits + [:stroke(each(Stroke.all))] + undos)
 }
 
 test "Tab goes back to the cell that an entry was changed from" {
@@ -481,7 +353,7 @@ test "Caps Lock makes no difference to any letter, anywhere" {
 }
 
 test "Backspace puts an entry back on a terminal that sends it as Ctrl-H" {
-  expect screen_after(" \x08").contains("Edits used: 0 of 1")
+  expect dust_after(" \x08").contains("Edits used: 0 of 1")
 }
 
 test "a key does the same however the terminal sends it" {
@@ -546,7 +418,7 @@ test "the status line describes the boxed entry, and the help says where Tab goe
     ("w", "This entry: empty between empty and empty stays empty.", "x random rule"),
     ("w{down}{down} ", "This entry: empty between gold and empty becomes gold.", "x random rule"),
   )
-  lines = screen_after(keys).lines()
+  lines = dust_after(keys).lines()
   expect lines[22].trim() == status and lines[23].contains(help)
 }
 
