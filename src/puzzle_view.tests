@@ -3,8 +3,10 @@ import colors { ColorSupport }
 import ./board { Board, Seed }
 import ./design { Draft }
 import ./entry_grid { Direction }
+import ./keyboard { down, left, right }
 import ./levels
-import ./puzzle { Command }
+import ./player { Player, dust_after }
+import ./puzzle
 import ./rule { Entry, Row }
 import ./samples { Dice, level_board, solved, titled }
 import ./screen_reader { Screen, message_on, neighborhood }
@@ -158,4 +160,61 @@ test "the narrowest, widest and longest examples fit side by side" {
 
 test "whatever a visitor makes is drawn as any level is" (dice: Dice) {
   if not design.is_already_won(dice.draft()) { expect_playable(dice.draft()) }
+}
+
+test "a selected cell shows its parents, its entry, and the other cells that the entry made" {
+  expect dust_after("\t").lines()[3..15] == [
+    " your rule (L left, S self, R right)",
+    "                start                 start                 start",
+    " L S R          · ·↘█↓·↙· ██████· ·   · ████· · ██· · ██·   ██· · ████████· · ██",
+    " · · · →·       · · []· · ██████· ·   · ████· · █•· · █•·   █•· · ████████· · █•",
+    "                · · █•· · ██████· ·   · ████· · █•· · █•·   █•· · ████████· · █•",
+    " · · ██→·       · · █•· · ██████· ·   · ████· · █•· · █•·   █•· · ████████· · █•",
+    "                    ✗                           ✗     ✗     ✗                 ✗",
+    " ██· · →·       · · · · · ██████· ·   · ████· · · · · · ·   · · · ████████· · ·",
+    "                goal                  goal                  goal",
+    " ██· ██→·",
+    "╭─────────╮",
+    "│· ██· →██│",
+  ]
+  expect dust_after("\t").contains("boxed entry: gold between empty and empty stays gold.")
+}
+
+test "every level shows its task, and its lesson only once it's won" {
+  played = each(levels.all)
+  var player = Player.in_level(played.title)
+  expect message_on(player.look()) == played.task
+  player.win_by_hints()
+  expect message_on(player.look()) == "Solved! {played.lesson}"
+}
+
+test "the status line describes the boxed entry, and the help says where Tab goes" {
+  (keys, status, help) = each(
+    (
+      "{down} ",
+      "This entry: empty between empty and gold becomes gold. It made each • cell.",
+      "Tab cells",
+    ),
+    ("\t", "Made by the boxed entry: gold between empty and empty stays gold.", "Tab table"),
+    ("w", "This entry: empty between empty and empty stays empty.", "x random rule"),
+    ("w{down}{down} ", "This entry: empty between gold and empty becomes gold.", "x random rule"),
+  )
+  lines = dust_after(keys).lines()
+  expect lines[22].trim() == status and lines[23].contains(help)
+}
+
+test "the table's heading and labels, and the status line, show wherever the box is" {
+  var player = Player.in_level(each("Dust", "Meet halfway"))
+  _ = player.press(each("", "w"))
+  entries = player.screen().rule_table()
+  for entry in entries {
+    lines = player.click(entry.column - 1, entry.row).lines()
+    expect player.screen().boxed_line()?.entry == entry.entry
+    expect lines[3] == " your rule (L left, S self, R right)"
+    expect lines[22].starts_with(" This entry: ") and lines[22].ends_with(".")
+
+    // Each letter is above its cell, in this entry's column of the table.
+    labels = lines[entries[0].row - 1].char_list()
+    expect [7, 5, 3].map(back => labels[entry.column - back]) == ['L', 'S', 'R']
+  }
 }
