@@ -2,6 +2,7 @@
 import ./attempt { Attempt }
 import ./level { Level }
 import ./levels
+import ./player { Player }
 import ./playground { Playground }
 import ./rule { Color, Entry, Row, Rule }
 import ./samples { entered, solved, titled }
@@ -196,4 +197,16 @@ test "what a lesson says of the player's table, every win is told" {
       expect played.lesson == played.other_lesson
     }
   }
+}
+
+test "Triangles won by Rule 122 is called that in the lesson and in the playground" {
+  var player = Player.in_level("Triangles")
+  rule_90 = player.press("h h h h ")
+  expect rule_90.contains("Solved! This is Rule 90")
+  expect player.press("w").lines()[0].trim() == "Playground: Rule 90"
+
+  // This is the result of gold, empty, gold.
+  _ = player.press("q")
+  expect player.click(8, 12).contains("Solved! This is Rule 122")
+  expect player.press("w").contains("Playground: Rule 122")
 }

@@ -1,7 +1,70 @@
+import extra/term_ui as ui
 import ./design
 import ./keyboard { down, end_key, home_key, page_down, page_up, up, wheel_down, wheel_up }
-import ./player { Player }
+import ./player { Player, dust_after }
 import ./samples { kept_dust }
+
+test "the menu explains the game, and opens any level by key or click" {
+  var player = Player.at_menu()
+  expect player.look().contains("entry made it.") and player.look().contains("0 of 12 solved")
+  expect player.press("{down}{down}\r").contains("Level 3: Move the stripe")
+  _ = player.press("\x1b")
+  expect player.press("{up}{up}{up} ").contains("Level 12: Take away")
+  _ = player.press("q")
+  expect player.click(8, 21).contains("WRITE THE LOCAL RULE")
+  expect player.click(8, 13).contains("Level 5: Rush hour")
+  expect not player.session.has_quit()
+}
+
+test "the menu highlights the level that Enter opens, and ticks only those that were won" {
+  var player = Player.in_level("Dust")
+  menu = player.press("nh q{down}")
+  expect menu.count("✓") == 1 and menu.contains("✓   2  Close the gap")
+  expect ui.highlighted_text(player.render()).trim() == "3  Move the stripe"
+  expect player.press("\r").contains("Level 3: Move the stripe")
+}
+
+test "a level stays ticked after its table is reset" {
+  menu = dust_after("\t rq")
+  expect menu.contains("✓   1  Dust") and menu.contains("1 of 12 solved")
+}
+
+test "a click beside the menu's list opens nothing" {
+  var player = Player.at_menu(size: (100, 30))
+  before = player.look()
+  (column, row) = each((9, 12), (38, 12), (20, 11), (20, 24))
+  expect player.click(column, row) == before
+}
+
+test "a double click on a level's name doesn't use up its edit" {
+  var player = Player.at_menu()
+  _ = player.click(8, 10)
+  player.session.advance(150ms)
+  level = player.click(8, 10)
+  expect level.contains("Level 2: Close the gap") and level.contains("Edits used: 0 of 1")
+}
+
+test "a double click on any part of any level's name just opens it" {
+  var player = Player.at_menu()
+  (column, row) = (each(0..28), each(9..21))
+  _ = player.click(column, row)
+  opened = copy player.game.puzzles
+  expect player.game.screen is :puzzle and player.game.current == row - 9
+  for pause in [0ms, 150ms, 300ms] {
+    player.session.advance(pause)
+    _ = player.click(column, row)
+    expect player.game.puzzles == opened
+  }
+}
+
+test "clicks work soon after a level is opened by one, and a quick second click counts there" {
+  var player = Player.at_menu()
+  player.session.advance(each(0s, 1m))
+  _ = player.click(8, 9)
+  player.session.advance(500ms)
+  expect player.click(8, 14).contains("Solved!")
+  expect player.click(8, 14).contains("Edits used: 0 of 1")
+}
 
 // Each name is as long as one can be.
 fn name_of(number: Int) -> design.Name { "Puzzle {number}".pad_end(18, '!') }

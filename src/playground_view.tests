@@ -1,6 +1,8 @@
 import colors { ColorSupport }
 import ./attempt { Attempt }
+import ./keyboard { down }
 import ./player { Player }
+import ./rule { Color }
 import ./samples { titled }
 import ./screen_reader { Screen }
 
@@ -54,4 +56,34 @@ test "a click selects or changes an entry of the copy, and does nothing on the p
   expect player.press("q") == level and level.contains("Edits used: 0 of 4")
   _ = player.press("w")
   expect player.click(14, 5).contains(stays)
+}
+
+test "the playground starts from the player's table, has no allowance, and leaves the puzzle alone" {
+  var player = Player.in_level("Dust")
+  won = player.press("\t ")
+  expect won.contains("n next level") and player.press("w").contains("Playground: Rule 200")
+  expect player.press(" {down} ").contains("Playground: Rule 203")
+  expect player.click(8, 10).contains("Playground: Rule 219")
+  expect player.press("sxq") == won
+}
+
+fn Player.top_of_picture(edit self) -> List<Color> { @screen().picture(12, 4, 68, 1)[0] }
+
+test "in the playground, s changes only the start, and x only the table" {
+  var player = Player.in_level("Dust")
+  _ = player.press("w")
+  expect player.top_of_picture().count(color => color == :gold) > 1
+  expect player.press("s").contains("Playground: Rule 204")
+  expect player.top_of_picture() == rule.single_seed(68)
+
+  var titles = Set<Text>()
+  for _ in 0..10 {
+    titles.add(player.press("x").lines()[0])
+    expect player.top_of_picture() == rule.single_seed(68)
+  }
+
+  expect titles.size > 2
+  _ = player.press("s")
+  expect player.top_of_picture().count(color => color == :gold) > 1
+  expect player.press(each("q", "w", "\x1b")).contains("Level 1: Dust")
 }

@@ -64,3 +64,15 @@ test "q asks if a puzzle was kept with no file, even after another visit to the 
   expect player.is_asked()
   expect player.press("n").contains("13  Mine")
 }
+
+test "q quits from the menu at any size" {
+  var player = Player.at_menu(size: each((0, 0), (1, 1), (80, 24)))
+  _ = player.press("q")
+  expect player.session.has_quit()
+}
+
+test "q quits from a window that's too small, with Caps Lock on" {
+  var player = Player.in_level("Dust", size: (79, 24))
+  _ = player.press("Q")
+  expect player.session.has_quit()
+}

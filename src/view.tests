@@ -4,7 +4,6 @@ import ./keyboard {
 }
 import ./levels
 import ./player { Actions, Player, dust_after }
-import ./rule { Color }
 import ./screen_reader
 
 test "in a window that's too small, the game waits for more room" {
@@ -12,56 +11,6 @@ test "in a window that's too small, the game waits for more room" {
   expect player.press("\t ").contains("at least 80 by 24")
   player.session.resize((120, 40))
   expect player.look().contains("Edits used: 0 of 1")
-}
-
-test "q quits from the menu at any size" {
-  var player = Player.at_menu(size: each((0, 0), (1, 1), (80, 24)))
-  _ = player.press("q")
-  expect player.session.has_quit()
-}
-
-test "q quits from a window that's too small, with Caps Lock on" {
-  var player = Player.in_level("Dust", size: (79, 24))
-  _ = player.press("Q")
-  expect player.session.has_quit()
-}
-
-test "the menu explains the game, and opens any level by key or click" {
-  var player = Player.at_menu()
-  expect player.look().contains("entry made it.") and player.look().contains("0 of 12 solved")
-  expect player.press("{down}{down}\r").contains("Level 3: Move the stripe")
-  _ = player.press("\x1b")
-  expect player.press("{up}{up}{up} ").contains("Level 12: Take away")
-  _ = player.press("q")
-  expect player.click(8, 21).contains("WRITE THE LOCAL RULE")
-  expect player.click(8, 13).contains("Level 5: Rush hour")
-  expect not player.session.has_quit()
-}
-
-test "a level stays ticked after its table is reset" {
-  menu = dust_after("\t rq")
-  expect menu.contains("✓   1  Dust") and menu.contains("1 of 12 solved")
-}
-
-test "the playground starts from the player's table, has no allowance, and leaves the puzzle alone" {
-  var player = Player.in_level("Dust")
-  won = player.press("\t ")
-  expect won.contains("n next level") and player.press("w").contains("Playground: Rule 200")
-  expect player.press(" {down} ").contains("Playground: Rule 203")
-  expect player.click(8, 10).contains("Playground: Rule 219")
-  expect player.press("sxq") == won
-}
-
-test "Triangles won by Rule 122 is called that in the lesson and in the playground" {
-  var player = Player.in_level("Triangles")
-  rule_90 = player.press("h h h h ")
-  expect rule_90.contains("Solved! This is Rule 90")
-  expect player.press("w").lines()[0].trim() == "Playground: Rule 90"
-
-  // This is the result of gold, empty, gold.
-  _ = player.press("q")
-  expect player.click(8, 12).contains("Solved! This is Rule 122")
-  expect player.press("w").contains("Playground: Rule 122")
 }
 
 test "no keys or clicks break the game" (level_choice: u8, actions: Actions) {
@@ -112,35 +61,6 @@ test "the words and signs on every screen can be read on every color terminal" {
   screen_reader.on_terminal(player.render(), each(:true_color, :ansi256, :ansi16)).expect_legible()
 }
 
-test "the menu highlights the level that Enter opens, and ticks only those that were won" {
-  var player = Player.in_level("Dust")
-  menu = player.press("nh q{down}")
-  expect menu.count("✓") == 1 and menu.contains("✓   2  Close the gap")
-  expect ui.highlighted_text(player.render()).trim() == "3  Move the stripe"
-  expect player.press("\r").contains("Level 3: Move the stripe")
-}
-
-fn Player.top_of_picture(edit self) -> List<Color> { @screen().picture(12, 4, 68, 1)[0] }
-
-test "in the playground, s changes only the start, and x only the table" {
-  var player = Player.in_level("Dust")
-  _ = player.press("w")
-  expect player.top_of_picture().count(color => color == :gold) > 1
-  expect player.press("s").contains("Playground: Rule 204")
-  expect player.top_of_picture() == rule.single_seed(68)
-
-  var titles = Set<Text>()
-  for _ in 0..10 {
-    titles.add(player.press("x").lines()[0])
-    expect player.top_of_picture() == rule.single_seed(68)
-  }
-
-  expect titles.size > 2
-  _ = player.press("s")
-  expect player.top_of_picture().count(color => color == :gold) > 1
-  expect player.press(each("q", "w", "\x1b")).contains("Level 1: Dust")
-}
-
 // These keys lead to each place from a level.
 table Place    | keys: Str {
   menu         | "q"
@@ -185,43 +105,6 @@ test "a key does the same however the terminal sends it" {
     (backspace, "\x08"),
   )
   expect outcome(place, other) == outcome(place, usual)
-}
-
-test "a double click on a level's name doesn't use up its edit" {
-  var player = Player.at_menu()
-  _ = player.click(8, 10)
-  player.session.advance(150ms)
-  level = player.click(8, 10)
-  expect level.contains("Level 2: Close the gap") and level.contains("Edits used: 0 of 1")
-}
-
-test "a double click on any part of any level's name just opens it" {
-  var player = Player.at_menu()
-  (column, row) = (each(0..28), each(9..21))
-  _ = player.click(column, row)
-  opened = copy player.game.puzzles
-  expect player.game.screen is :puzzle and player.game.current == row - 9
-  for pause in [0ms, 150ms, 300ms] {
-    player.session.advance(pause)
-    _ = player.click(column, row)
-    expect player.game.puzzles == opened
-  }
-}
-
-test "clicks work soon after a level is opened by one, and a quick second click counts there" {
-  var player = Player.at_menu()
-  player.session.advance(each(0s, 1m))
-  _ = player.click(8, 9)
-  player.session.advance(500ms)
-  expect player.click(8, 14).contains("Solved!")
-  expect player.click(8, 14).contains("Edits used: 0 of 1")
-}
-
-test "a click beside the menu's list opens nothing" {
-  var player = Player.at_menu(size: (100, 30))
-  before = player.look()
-  (column, row) = each((9, 12), (38, 12), (20, 11), (20, 24))
-  expect player.click(column, row) == before
 }
 
 // Every plain key, with the name that a list of keys gives it.
