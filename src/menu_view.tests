@@ -1,6 +1,9 @@
 import extra/term_ui as ui
+import server/scenarios
 import ./design
 import ./keyboard { down, end_key, home_key, page_down, page_up, up, wheel_down, wheel_up }
+import ./machine { frame_of, press, start_game }
+import ./main
 import ./player { Player, dust_after }
 import ./samples { kept_dust }
 
@@ -206,4 +209,19 @@ test "the news of a kept puzzle shows while it's highlighted, until the workshop
   expect player.press(down).contains(news)
   expect player.press("\rq").contains(news)
   expect player.press("\rmqq").lines()[22].trim() == "1 of 13 solved"
+}
+
+test "the last win replaces the news of a kept puzzle" with scenarios {
+  (arguments, news) = each(
+    ("", "Kept “Mine” until the game ends."),
+    ("--puzzles puzzles", "Saved “Mine” for the next visitor."),
+  )
+  scenarios.run(main.main, autostart: false, () => {
+    game = start_game(arguments)
+    win_next = "n" + "h ".repeat(12)
+    press(game, "\r\t mkMine\r\r{win_next.repeat(12)}nq", "12 of 13 solved")
+    press(game, "", news)
+    press(game, "\rh q", "You've solved")
+    expect frame_of(game).text().lines()[22].trim() == "You've solved all 13 levels. Well done!"
+  })
 }

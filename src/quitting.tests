@@ -1,6 +1,9 @@
 // These tests press q in the menu, with and without something to lose.
-import ./keyboard { down, wheel_down }
+import server/scenarios
+import ./keyboard { down, end_key, wheel_down }
 import ./levels
+import ./machine { make_sweep_in_workshop, press, start_game }
+import ./main
 import ./player { Player }
 
 // Close the gap isn't won by this edit.
@@ -75,4 +78,14 @@ test "q quits from a window that's too small, with Caps Lock on" {
   var player = Player.in_level("Dust", size: (79, 24))
   _ = player.press("Q")
   expect player.session.has_quit()
+}
+
+test "q quits at once if the only work is a puzzle that's saved" with scenarios {
+  scenarios.run(main.main, autostart: false, () => {
+    game = start_game()
+    press(game, "{make_sweep_in_workshop}kMine\r", "Saved “Mine”")
+    game.type_text("q")
+    expect game.wait_for_exit(1s) == 0
+    press(start_game(), end_key, "13  Mine")
+  })
 }

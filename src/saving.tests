@@ -1,41 +1,15 @@
-// These tests run whole games on one simulated machine, so that they share its disk.
+// Whole games that save a puzzle: first those that succeed, then those that fail, and those that
+// wait.
 import file_details
 import io
-import extra/tui { Frame }
-import server/scenarios { HostProcess, becomes_true, read_file, start_command, write_file }
-import ./keyboard { down, end_key, home_key, right, up }
+import server/scenarios { HostProcess, becomes_true, read_file, write_file }
+import ./keyboard { end_key, up }
+import ./machine {
+  frame_of, make_flips, make_sweep, press, screen_after, start_game, sweep_line, while_file_is_held,
+}
 import ./main
 import ./rule
 import ./screen_reader { Screen }
-
-fn frame_of(game: HostProcess) -> Frame {
-  var pane = tui.Pane.new(80, 24, 0)
-  _ = pane.push(game.terminal_output().bytes)
-  pane.frame(0)
-}
-
-// Types the keys, and waits for the screen to show the text.
-fn press(game: HostProcess, keys: Str, wanted: Str) {
-  game.type_text(keys)
-  expect becomes_true(1s, () => frame_of(game).text().contains(wanted))
-}
-
-fn start_game(arguments: Str = "--puzzles puzzles") -> HostProcess {
-  game = start_command(arguments, has_terminal: true)
-  press(game, "", "WRITE THE LOCAL RULE")
-  game
-}
-
-// From the menu, these go to Dust and make a puzzle in its workshop.
-const to_dust = "{home_key}\r"
-const make_sweep = to_dust + "h m"
-
-// This makes the same puzzle, and leaves Dust untouched.
-const make_sweep_in_workshop = to_dust + "m\t "
-
-const make_flips = to_dust + "m" + " {down}".repeat(8) + "\t" + (right.repeat(10) + "-").repeat(2)
-
-const sweep_line = `"One" | ..G..GGG.. 3 | .GG..G..G. 3 | G..GGGG..G 3 | .G.>. | 2 colors`
 
 fn expect_unplayed(game: HostProcess, keys: Str, title: Str, allowance: Int, goals: Str) {
   press(game, keys, title)
@@ -102,31 +76,6 @@ test "a bad line stops the game from starting, and the file is left alone" with 
   })
 }
 
-test "q quits at once if the only work is a puzzle that's saved" with scenarios {
-  scenarios.run(main.main, autostart: false, () => {
-    game = start_game()
-    press(game, "{make_sweep_in_workshop}kMine\r", "Saved “Mine”")
-    game.type_text("q")
-    expect game.wait_for_exit(1s) == 0
-    press(start_game(), end_key, "13  Mine")
-  })
-}
-
-test "the last win replaces the news of a kept puzzle" with scenarios {
-  (arguments, news) = each(
-    ("", "Kept “Mine” until the game ends."),
-    ("--puzzles puzzles", "Saved “Mine” for the next visitor."),
-  )
-  scenarios.run(main.main, autostart: false, () => {
-    game = start_game(arguments)
-    win_next = "n" + "h ".repeat(12)
-    press(game, "\r\t mkMine\r\r{win_next.repeat(12)}nq", "12 of 13 solved")
-    press(game, "", news)
-    press(game, "\rh q", "You've solved")
-    expect frame_of(game).text().lines()[22].trim() == "You've solved all 13 levels. Well done!"
-  })
-}
-
 test "a last line needs no ending" with scenarios {
   scenarios.run(main.main, autostart: false, () => {
     write_file("puzzles", sweep_line)
@@ -153,13 +102,6 @@ test "a failed save adds nothing, and can be tried again" with scenarios {
     expect read_file("day/puzzles") == "{sweep_line}\n"
     press(start_game("--puzzles day/puzzles"), "", "0 of 13 solved")
   })
-}
-
-// Types the keys, and returns the screen once they've had time to work.
-fn screen_after(game: HostProcess, keys: Str) -> Text {
-  game.type_text(keys)
-  scenarios.wait(200ms)
-  frame_of(game).text()
 }
 
 // This is on the result of .G. in a table of two colors.
@@ -196,18 +138,6 @@ test "n or Esc after a failed save gives the workshop as it was, with its undos"
     expect screen_after(game, "u").contains("nothing to undo")
     expect screen_after(game, up.repeat(5)) == untouched
     press(game, "qq", "0 of 12 solved")
-  })
-}
-
-type Abandoned {}
-
-// Holds the file meanwhile, as a game does in the middle of its save, and leaves it as it was.
-fn while_file_is_held(meanwhile: fn()) {
-  scenarios.main_host().run_function(() => {
-    io.save_with("puzzles", _ => {
-      meanwhile()
-      fail Abandoned {}
-    }) catch Abandoned(_) {}
   })
 }
 
@@ -287,82 +217,6 @@ test "without the option, nothing is written" with scenarios {
   })
 }
 
-const warning = "Puzzles can't be saved"
-
-test "the menu warns of a missing folder from the start, until a save succeeds" with scenarios {
-  scenarios.run(main.main, autostart: false, () => {
-    game = start_game("--puzzles no/x")
-    menu = frame_of(game).text()
-    expect menu.contains("{warning}: no such file or folder.") and menu.contains("0 of 12 solved")
-    press(game, "{make_sweep_in_workshop}kMine\r", "Not saved")
-    expect screen_after(game, "nqyq") == menu
-
-    scenarios.main_host().run_function(() => io.make_folders("no"))
-    press(game, "{make_sweep_in_workshop}kMine\r", "Saved “Mine”")
-    expect not frame_of(game).text().contains(warning)
-    expect not screen_after(game, "\rmqq").contains(warning)
-  })
-}
-
-test "the menu warns of a read-only file or folder, whose puzzles can be won" with scenarios {
-  scenarios.run(main.main, autostart: false, () => {
-    write_file("day/puzzles", sweep_line)
-    is_file = each(true, false)
-    scenarios.main_host().run_function(() => {
-      if is_file {
-        file_details.chmod("day/puzzles", 0o444)
-      } else {
-        file_details.chmod("day", 0o555)
-      }
-    })
-
-    game = start_game("--puzzles day/puzzles")
-    press(game, "", "{warning}: access is denied.")
-    press(game, "", "0 of 13 solved")
-    press(game, "{end_key}\rh ", "Solved!")
-  })
-}
-
-type Access = missing | read_only | writable
-
-// Lays out day/puzzles, and a link to it.
-fn set_up_day(folder: Access, file: Access) {
-  scenarios.main_host().run_function(() => {
-    file_details.make_symlink("day/puzzles", "link")
-    if folder == :missing { return }
-    io.make_folders("day")
-    if file != :missing { io.save("day/puzzles", sweep_line) }
-    if file == :read_only { file_details.chmod("day/puzzles", 0o444) }
-    if folder == :read_only { file_details.chmod("day", 0o555) }
-  })
-}
-
-// Every name on the disk, hidden or not, and the puzzles' text.
-fn disk_contents() -> (List<Text>, Text?) {
-  entries = scenarios.main_host().run_function(() => io.walk(".", _ => true))
-  (entries.map(entry => entry.name), read_file("day/puzzles"))
-}
-
-test "the menu warns exactly if a save would fail, and finding out changes nothing" with scenarios {
-  scenarios.run(main.main, autostart: false, () => {
-    set_up_day(folder: each(Access.all), file: each(Access.all))
-    before = disk_contents()
-    game = start_game("--puzzles {each("day/puzzles", "link")}")
-    has_warned = frame_of(game).text().contains(warning)
-    expect disk_contents() == before
-
-    outcome = screen_after(game, "{make_sweep}kTwo\r")
-    expect outcome.contains("Not saved") == has_warned
-    expect outcome.contains("Saved “Two”") == not has_warned
-  })
-}
-
-test "a game starts at once, with no warning, while another holds the file" with scenarios {
-  scenarios.run(main.main, autostart: false, () => {
-    while_file_is_held(() => { expect not frame_of(start_game()).text().contains(warning) })
-  })
-}
-
 test "whatever fails while two games save at once, each that says so has saved" with scenarios {
   set_time_limit(120s)
   scenarios.run(main.main, autostart: false, () => {
@@ -383,25 +237,6 @@ test "whatever fails while two games save at once, each that says so has saved" 
 
     // This isn't met by games that never save.
     press(start_game(), "{make_sweep}kLast\r", "Saved “Last”")
-  })
-}
-
-test "a question or a name outlasts a window that's too small, and n does nothing there"
-    with scenarios {
-  (keys, words) = each(
-    ("\r\t qq", "Quit, and lose"),
-    ("\r\t mkMi", "Type a name: Mi_"),
-    ("\r\t mkMine\r", "Not saved"),
-  )
-  scenarios.run(main.main, autostart: false, () => {
-    game = start_game("--puzzles no/x")
-    before = screen_after(game, keys)
-    expect before.contains(words)
-    game.resize(79, 24)
-    press(game, "", "at least 80 by 24")
-    _ = screen_after(game, "n")
-    game.resize(80, 24)
-    expect screen_after(game, "") == before
   })
 }
 

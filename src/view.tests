@@ -1,6 +1,9 @@
 // What has to hold on every screen: at any size, in any colors, and whatever is pressed.
+import server/scenarios
 import ./keyboard { useful_keys }
 import ./levels
+import ./machine { press, screen_after, start_game }
+import ./main
 import ./player { Actions, Player }
 import ./screen_reader
 
@@ -48,4 +51,23 @@ test "the words and signs on every screen can be read on every color terminal" {
     )
   )
   screen_reader.on_terminal(player.render(), each(:true_color, :ansi256, :ansi16)).expect_legible()
+}
+
+test "a question or a name outlasts a window that's too small, and n does nothing there"
+    with scenarios {
+  (keys, words) = each(
+    ("\r\t qq", "Quit, and lose"),
+    ("\r\t mkMi", "Type a name: Mi_"),
+    ("\r\t mkMine\r", "Not saved"),
+  )
+  scenarios.run(main.main, autostart: false, () => {
+    game = start_game("--puzzles no/x")
+    before = screen_after(game, keys)
+    expect before.contains(words)
+    game.resize(79, 24)
+    press(game, "", "at least 80 by 24")
+    _ = screen_after(game, "n")
+    game.resize(80, 24)
+    expect screen_after(game, "") == before
+  })
 }
