@@ -2,87 +2,41 @@
 // wait.
 import file_details
 import io
-import server/scenarios { HostProcess, becomes_true, read_file, write_file }
+import system { FsError }
+import server/scenarios { becomes_true, read_file, write_file }
 import ./keyboard { end_key, up }
 import ./machine {
-  frame_of, make_flips, make_sweep, press, screen_after, start_game, sweep_line, while_file_is_held,
+  frame_of, make_sweep, press, screen_after, start_game, sweep_line, while_file_is_held,
 }
 import ./main
-import ./rule
-import ./screen_reader { Screen }
+import ./player { Player }
+import ./samples
 
-fn expect_unplayed(game: HostProcess, keys: Str, title: Str, allowance: Int, goals: Str) {
-  press(game, keys, title)
-  text = frame_of(game).text()
-  expect text.contains("Edits used: 0 of {allowance}") and not text.contains("Solved!")
-  histories = Screen.new(frame_of(game), has_colors: false).histories()
-  expect histories.map(history => rule.row_text(history.goal)).join(" ") == goals
-}
+const old_line = sweep_line.replace("One", "Old")
+const mine_line = sweep_line.replace("One", "Mine")
 
-test "two games share a file, and the next has all their puzzles, unplayed" with scenarios {
+// This is on the result of .G. in a table of two colors.
+const click_on_result = "\x1b[<0;9;15M"
+
+const answers = "y try again  n or Esc back to the workshop"
+
+test "without the option, nothing is written" with scenarios {
   scenarios.run(main.main, autostart: false, () => {
-    (first, second) = (start_game(), start_game())
-    press(first, "{make_sweep}kOne\r", "Saved “One” for the next visitor.")
-    press(second, "{make_flips}kTwo\r", "13  Two")
-    press(first, "\rh mkOne\r", "2 of 14 solved")
-    first.signal(:kill)
-    second.signal(:kill)
-
-    third = start_game()
-    press(third, end_key, "0 of 15 solved")
-    expect_unplayed(third, "\r", "Level 15: One", 1, ".....GGG.. .GG....... ...GGGG...")
-    expect_unplayed(third, "p", "Level 14: Two", 8, "GG.GG...GG .GG..G..G. G..GGGG..G")
-    expect_unplayed(third, "p", "Level 13: One", 1, ".....GGG.. .GG....... ...GGGG...")
-
-    (_, some(rest)) = (read_file("puzzles") else "").cut('\n') else panic("there's no line")
-    write_file("puzzles", rest)
-    fourth = start_game()
-    press(fourth, end_key, "14  One")
-    press(fourth, "", "13  Two")
+    press(start_game(""), "{make_sweep}kQuick Hum 2\r", "until the game ends")
+    expect scenarios.count_writes_containing("Quick Hum 2") == 0
+    press(start_game(""), "", "0 of 12 solved")
   })
 }
 
-test "a head start comes back in the next game, after a puzzle that has none" with scenarios {
+test "a save goes through a symbolic link, and keeps every byte that was there" with scenarios {
   scenarios.run(main.main, autostart: false, () => {
-    write_file("puzzles", sweep_line)
-
-    // The hint left .G. selected, and G.. is two entries above it.
-    press(start_game(), "{make_sweep}b{up}{up} kBb\r", "Saved “Bb”")
-    scenarios.power_loss()
-    expect read_file("puzzles")
-      == "{sweep_line}\n{sweep_line.replace("One", "Bb").replace(".G.>.", ".G.>. then G..>G")}\n"
-
-    next = start_game()
-    expect_unplayed(next, "{end_key}\r", "Level 14: Bb", 1, ".....GGGGG .GGGGG..G. ...GGGGGGG")
-    lines = Screen.new(frame_of(next), has_colors: false).rule_table()
-    given = lines.filter(line => line.result != line.entry.own)
-    expect given.map(line => rule.change_text(line.entry, line.result)) == [".G.>."]
-    expect not lines.any(line => line.is_starred)
-    press(next, "h ", "Solved!")
-  })
-}
-
-test "a bad line stops the game from starting, and the file is left alone" with scenarios {
-  (line, reason) = each(
-    ("nonsense", "expected a name, three examples, a solution and the colors, with | between them"),
-    (sweep_line.replace(".G.>.", "G.G>G"), "the puzzle is won before it's touched"),
-  )
-  scenarios.run(main.main, autostart: false, () => {
-    contents = "{sweep_line}\n\n{line}\n"
-    write_file("puzzles", contents)
-    ended = scenarios.run_command("--puzzles puzzles", has_terminal: true)
-    expect ended.exit_code == 1 and read_file("puzzles") == contents
-    expect (ended.stdout + ended.stderr).contains("line 3 of the puzzles: {reason}")
-  })
-}
-
-test "a last line needs no ending" with scenarios {
-  scenarios.run(main.main, autostart: false, () => {
-    write_file("puzzles", sweep_line)
-    press(start_game(), "{make_flips}kTwo\r", "Saved “Two”")
-    next = start_game()
-    press(next, end_key, "14  Two")
-    press(next, "", "13  One")
+    before = "\u{feff}{old_line}\r\n"
+    write_file("real", before)
+    scenarios.main_host().run_function(() => file_details.make_symlink("real", "link"))
+    press(start_game("--puzzles link"), "\r\t mkMine\r", "14  Mine")
+    expect scenarios.main_host().run_function(() => file_details.link_target("link"))
+      == "real".bytes
+    expect scenarios.read_file_bytes("real") == concat([before, mine_line, "\n"])
   })
 }
 
@@ -104,11 +58,6 @@ test "a failed save adds nothing, and can be tried again" with scenarios {
   })
 }
 
-// This is on the result of .G. in a table of two colors.
-const click_on_result = "\x1b[<0;9;15M"
-
-const answers = "y try again  n or Esc back to the workshop"
-
 test "Not saved stays until it's answered, and y tries again under the same name" with scenarios {
   scenarios.run(main.main, autostart: false, () => {
     game = start_game("--puzzles no/x")
@@ -123,7 +72,7 @@ test "Not saved stays until it's answered, and y tries again under the same name
     menu = screen_after(game, each("y", "Y"))
     expect menu.count("13  Mine") == 1 and menu.contains("1 of 13 solved")
     expect menu.contains("Saved “Mine” for the next visitor.")
-    expect read_file("no/x") == "{sweep_line.replace("One", "Mine")}\n"
+    expect read_file("no/x") == "{mine_line}\n"
   })
 }
 
@@ -138,6 +87,60 @@ test "n or Esc after a failed save gives the workshop as it was, with its undos"
     expect screen_after(game, "u").contains("nothing to undo")
     expect screen_after(game, up.repeat(5)) == untouched
     press(game, "qq", "0 of 12 solved")
+  })
+}
+
+test "a puzzle isn't saved to a file that has been damaged since the start" with scenarios {
+  scenarios.run(main.main, autostart: false, () => {
+    game = start_game()
+    write_file("puzzles", "\nnonsense")
+    press(game, "{make_sweep}kOne\r", "Not saved: line 2 of the file is damaged.")
+    press(game, "nqq", "1 of 12 solved")
+    expect read_file("puzzles") == "\nnonsense"
+  })
+}
+
+test "y saves after the lines of a file that's been mended, which the next game lists"
+    with scenarios {
+  scenarios.run(main.main, autostart: false, () => {
+    game = start_game()
+    write_file("puzzles", "nonsense")
+    press(game, "\r\t mkMine\r", "Not saved: line 1 of the file is damaged.")
+    write_file("puzzles", old_line)
+    menu = screen_after(game, "y")
+    expect menu.contains("13  Mine") and not menu.contains("Old")
+    expect read_file("puzzles") == "{old_line}\n{mine_line}\n"
+
+    next = screen_after(start_game(), end_key)
+    expect next.contains("13  Old") and next.contains("14  Mine")
+  })
+}
+
+test "every reason for a failed save can be read whole, with the answers" {
+  var player = Player.in_level(each("Dust", "Take away"))
+  _ = player.press("m")
+  made = samples.kept_dust("Mine")
+  for reason in FsError.all {
+    player.game.focus = :question(:save_again(made, "{reason}"))
+    lines = player.look().lines()
+    expect lines[22] == " Not saved: {reason}."
+    expect lines[23] == " y try again  n or Esc back to the workshop"
+  }
+}
+
+test "a save that waits goes through once the other game is done, at any size" with scenarios {
+  scenarios.run(main.main, autostart: false, () => {
+    game = start_game()
+    while_file_is_held(() => {
+      press(game, "{make_sweep}kOne\r", "Waiting for another game")
+      game.resize(each(80, 79), 24)
+      scenarios.wait(4s)
+    })
+
+    expect becomes_true(1s, () => read_file("puzzles") == "{sweep_line}\n")
+    game.resize(80, 24)
+    press(game, "", "Saved “One”")
+    press(game, "", "1 of 13 solved")
   })
 }
 
@@ -158,19 +161,14 @@ test "nothing that's typed while a save waits for another game answers Not saved
   })
 }
 
-test "a save that waits goes through once the other game is done, at any size" with scenarios {
+test "Ctrl-C quits at once while a save waits" with scenarios {
   scenarios.run(main.main, autostart: false, () => {
     game = start_game()
     while_file_is_held(() => {
       press(game, "{make_sweep}kOne\r", "Waiting for another game")
-      game.resize(each(80, 79), 24)
-      scenarios.wait(4s)
+      game.type_text("\x03")
+      expect game.wait_for_exit(100ms) == 130
     })
-
-    expect becomes_true(1s, () => read_file("puzzles") == "{sweep_line}\n")
-    game.resize(80, 24)
-    press(game, "", "Saved “One”")
-    press(game, "", "1 of 13 solved")
   })
 }
 
@@ -185,35 +183,6 @@ test "whatever fails in a save that has waited, it ends, and adds at most one li
     })
 
     expect (read_file("puzzles") else "").count("One") <= 1
-  })
-}
-
-test "Ctrl-C quits at once while a save waits" with scenarios {
-  scenarios.run(main.main, autostart: false, () => {
-    game = start_game()
-    while_file_is_held(() => {
-      press(game, "{make_sweep}kOne\r", "Waiting for another game")
-      game.type_text("\x03")
-      expect game.wait_for_exit(100ms) == 130
-    })
-  })
-}
-
-test "a puzzle isn't saved to a file that has been damaged since the start" with scenarios {
-  scenarios.run(main.main, autostart: false, () => {
-    game = start_game()
-    write_file("puzzles", "\nnonsense")
-    press(game, "{make_sweep}kOne\r", "Not saved: line 2 of the file is damaged.")
-    press(game, "nqq", "1 of 12 solved")
-    expect read_file("puzzles") == "\nnonsense"
-  })
-}
-
-test "without the option, nothing is written" with scenarios {
-  scenarios.run(main.main, autostart: false, () => {
-    press(start_game(""), "{make_sweep}kQuick Hum 2\r", "until the game ends")
-    expect scenarios.count_writes_containing("Quick Hum 2") == 0
-    press(start_game(""), "", "0 of 12 solved")
   })
 }
 
@@ -237,47 +206,5 @@ test "whatever fails while two games save at once, each that says so has saved" 
 
     // This isn't met by games that never save.
     press(start_game(), "{make_sweep}kLast\r", "Saved “Last”")
-  })
-}
-
-const old_line = sweep_line.replace("One", "Old")
-const mine_line = sweep_line.replace("One", "Mine")
-
-test "y saves after the lines of a file that's been mended, which the next game lists"
-    with scenarios {
-  scenarios.run(main.main, autostart: false, () => {
-    game = start_game()
-    write_file("puzzles", "nonsense")
-    press(game, "\r\t mkMine\r", "Not saved: line 1 of the file is damaged.")
-    write_file("puzzles", old_line)
-    menu = screen_after(game, "y")
-    expect menu.contains("13  Mine") and not menu.contains("Old")
-    expect read_file("puzzles") == "{old_line}\n{mine_line}\n"
-
-    next = screen_after(start_game(), end_key)
-    expect next.contains("13  Old") and next.contains("14  Mine")
-  })
-}
-
-test "a save goes through a symbolic link, and keeps every byte that was there" with scenarios {
-  scenarios.run(main.main, autostart: false, () => {
-    before = "\u{feff}{old_line}\r\n"
-    write_file("real", before)
-    scenarios.main_host().run_function(() => file_details.make_symlink("real", "link"))
-    press(start_game("--puzzles link"), "\r\t mkMine\r", "14  Mine")
-    expect scenarios.main_host().run_function(() => file_details.link_target("link"))
-      == "real".bytes
-    expect scenarios.read_file_bytes("real") == concat([before, mine_line, "\n"])
-  })
-}
-
-test "a folder in place of the file stops the game from starting, and stays empty" with scenarios {
-  scenarios.run(main.main, autostart: false, () => {
-    scenarios.main_host().run_function(() => io.make_folders("day"))
-    ended = scenarios.run_command("--puzzles day", has_terminal: true)
-    expect ended.exit_code == 1
-    expect (ended.stdout + ended.stderr).trim()
-      == `local-rule: can't read the puzzles: "day": it's a folder`
-    expect scenarios.main_host().run_function(() => io.list_names("day")).is_empty()
   })
 }

@@ -1,5 +1,4 @@
 // These tests use the workshop by its keys and clicks, and read the screen back.
-import system { FsError }
 import ./keyboard { backspace, delete, down, left, right, up }
 import ./levels
 import ./player { Actions, Player }
@@ -217,16 +216,4 @@ test "Esc goes back from the name to the workshop as it was, and clicks do nothi
   expect naming.contains("Type a name: Ab_") and player.click(8, 14) == naming
   expect player.press("\x1b") == before
   expect player.press("k").contains("Type a name: _")
-}
-
-test "every reason for a failed save can be read whole, with the answers" {
-  var player = Player.in_level(each("Dust", "Take away"))
-  _ = player.press("m")
-  made = samples.kept_dust("Mine")
-  for reason in FsError.all {
-    player.game.focus = :question(:save_again(made, "{reason}"))
-    lines = player.look().lines()
-    expect lines[22] == " Not saved: {reason}."
-    expect lines[23] == " y try again  n or Esc back to the workshop"
-  }
 }
