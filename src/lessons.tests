@@ -136,58 +136,16 @@ test "neighbors are said to have swapped only if they did" {
   }
 }
 
-const three_sums = "Your table gets all three sums right. Some tables this small can compute whatever any computer can."
+test "Triangles won by Rule 122 is called that in the lesson and in the playground" {
+  var player = Player.in_level("Triangles")
+  rule_90 = player.press("h h h h ")
+  expect rule_90.contains("Solved! This is Rule 90")
+  expect player.press("w").lines()[0].trim() == "Playground: Rule 90"
 
-fn subtracts(tried: Rule, blues: Size, golds: Size) -> Bool {
-  start = rule.parse_row("G".repeat(golds) + ".." + "B".repeat(blues))
-  ending = tried.history(start, 30)[30]
-  ending.count(color => color == :blue) == blues - golds and not ending.has(:gold)
-}
-
-test "a table that gets the three sums by luck is told the same as the known one" {
-  played = titled("Take away")
-  for blues in 0..=6 {
-    for golds in 0..=blues { expect subtracts(played.solution, blues, golds) }
-  }
-
-  lucky = played.starting_rule.with_changes(".G.>. G..>G .BB>. BB.>. ..G>B B..>B B.G>G BG.>. GG.>.")
-  expect not subtracts(lucky, 4, 1)
-  expect lesson_of(entered(played, lucky).attempt) == three_sums
-}
-
-test "a spare edit keeps the lesson if it wins, and the cancelling if it keeps the histories" {
-  played = titled("Take away")
-  expect played.allowance == played.solution.distance(played.starting_rule) + 1
-
-  var known_ways = Set<Rule>()
-  for entry in played.palette.entries() {
-    for color in Color.all {
-      tried = played.solution.changed(entry, color)
-      lesson = entered(played, tried).attempt.lesson() else continue
-      expect lesson == three_sums
-      if played.examples.all(sum => sum.history(tried) == sum.history(played.solution)) {
-        known_ways.add(tried)
-      }
-    }
-  }
-
-  // The known solution's histories leave ten entries unused, and each has two other colors.
-  expect known_ways.size == 21
-  for tried in known_ways {
-    for blues in 0..=6 {
-      for golds in 0..=blues { expect subtracts(tried, blues, golds) }
-    }
-  }
-}
-
-test "Take away's known solution gets 3 - 2 wrong with no gap, so it's only praised for three sums" {
-  played = titled("Take away")
-  expect played.solution.history(rule.parse_row("GGBBB"), 10)[10] == rule.parse_row(".....")
-  expect solved(played).attempt.lesson() == three_sums
-
-  spare = played.solution.with_changes("B..>B")
-  expect spare.history(rule.parse_row("G...BBB."), 10)[10] == rule.parse_row(".....BBB")
-  expect entered(played, spare).attempt.lesson() == three_sums
+  // This is the result of gold, empty, gold.
+  _ = player.press("q")
+  expect player.click(8, 12).contains("Solved! This is Rule 122")
+  expect player.press("w").contains("Playground: Rule 122")
 }
 
 // A level's own lesson is chosen by the histories, and many tables give the same ones.
@@ -199,14 +157,63 @@ test "what a lesson says of the player's table, every win is told" {
   }
 }
 
-test "Triangles won by Rule 122 is called that in the lesson and in the playground" {
-  var player = Player.in_level("Triangles")
-  rule_90 = player.press("h h h h ")
-  expect rule_90.contains("Solved! This is Rule 90")
-  expect player.press("w").lines()[0].trim() == "Playground: Rule 90"
+// This wins Take away by other histories than the known solution's.
+const lucky_changes = ".G.>. G..>G .BB>. BB.>. ..G>B B..>B B.G>G BG.>. GG.>."
 
-  // This is the result of gold, empty, gold.
-  _ = player.press("q")
-  expect player.click(8, 12).contains("Solved! This is Rule 122")
-  expect player.press("w").contains("Playground: Rule 122")
+// Returns the known solution of Take away, and each table that differs from it in one entry.
+fn near_solution() -> List<Rule> {
+  played = titled("Take away")
+  played.palette.entries()
+    .flat_map(entry => Color.all.map(color => played.solution.changed(entry, color)))
+}
+
+test "Take away tells each win that it gets all three sums right, however it does" {
+  played = titled("Take away")
+  told = "Your table gets all three sums right. Some tables this small can compute whatever any computer can."
+  for winner in [
+    played.solution,
+    played.solution.with_changes("B..>B"),
+    played.starting_rule.with_changes(lucky_changes),
+  ] {
+    expect entered(played, winner).attempt.lesson() == told
+  }
+
+  // There's one edit to spare, wherever it's spent.
+  expect played.allowance == played.solution.distance(played.starting_rule) + 1
+  for tried in near_solution() {
+    if entered(played, tried).attempt.lesson() is some(lesson) { expect lesson == told }
+  }
+}
+
+// Whether the table works out blues - golds, with two empty cells between them.
+fn subtracts(tried: Rule, blues: Size, golds: Size) -> Bool {
+  start = rule.parse_row("G".repeat(golds) + ".." + "B".repeat(blues))
+  ending = tried.history(start, 30)[30]
+  ending.count(color => color == :blue) == blues - golds and not ending.has(:gold)
+}
+
+test "Take away can't promise more sums, since tables that win it get others wrong" {
+  played = titled("Take away")
+  expect not subtracts(played.starting_rule.with_changes(lucky_changes), 4, 1)
+
+  // These are 3 - 2 with no gap, and 3 - 1 with an empty cell at the end.
+  expect played.solution.history(rule.parse_row("GGBBB"), 10)[10] == rule.parse_row(".....")
+  spare = played.solution.with_changes("B..>B")
+  expect spare.history(rule.parse_row("G...BBB."), 10)[10] == rule.parse_row(".....BBB")
+}
+
+test "Take away's known way cancels a blue for each gold across a gap, as its task asks" {
+  played = titled("Take away")
+  known_ways = Set.of(near_solution().filter(tried => {
+    played.examples.all(sum => sum.history(tried) == sum.history(played.solution))
+  }))
+
+  // The known solution's histories leave ten entries unused, and each has two other colors.
+  expect known_ways.size == 21 and known_ways.has(played.solution)
+  for tried in known_ways {
+    expect entered(played, tried).attempt.is_won()
+    for blues in 0..=6 {
+      for golds in 0..=blues { expect subtracts(tried, blues, golds) }
+    }
+  }
 }
