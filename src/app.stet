@@ -3,11 +3,11 @@ import ./level { Level }
 import ./levels
 import ./naming { Naming }
 import ./playground { Playground }
-import ./puzzle { Command, Puzzle }
+import ./play { Command, Play }
 import ./rule { Rule }
 import ./workshop { Workshop }
 
-pub type Screen = menu | puzzle | playground(Playground) | workshop(Workshop)
+pub type Screen = menu | level | playground(Playground) | workshop(Workshop)
 
 // Each is answered by y, or else by n or Esc.
 pub type Question = quit | leave_workshop | save_again(made: Level, reason: Text)
@@ -31,7 +31,8 @@ fn Focus.belongs_on(self, screen: Screen) -> Bool {
 }
 
 pub type App {
-  pub readonly puzzles: List<Puzzle>,
+  // One for each level in the menu.
+  pub readonly plays: List<Play>,
   // The level that's being played, or that's highlighted in the menu.
   pub readonly current: Size = 0,
   pub screen: Screen = :menu,
@@ -44,7 +45,7 @@ pub type App {
   pub readonly just_kept: Size? = none,
   // This is counted from the program's start.
   pub ignores_clicks_until: Duration = 0s,
-} where current < puzzles.size and focus.belongs_on(screen)
+} where current < plays.size and focus.belongs_on(screen)
 
 // The puzzles that visitors have kept follow the game's own.
 pub fn App.new(
@@ -52,10 +53,10 @@ pub fn App.new(
   take file: Path? = none,
   take why_unsavable: Text? = none,
 ) -> App {
-  App { puzzles: (levels.all + kept).map(played => Puzzle.new(played)), file, why_unsavable }
+  App { plays: (levels.all + kept).map(played => Play.new(played)), file, why_unsavable }
 }
 
-pub fn App.puzzle(self) -> read Puzzle { @puzzles[@current] }
+pub fn App.play(self) -> read Play { @plays[@current] }
 
 pub fn App.workshop(self) -> edit Workshop {
   :workshop(shop) = edit @screen else panic("the workshop isn't open")
@@ -64,43 +65,43 @@ pub fn App.workshop(self) -> edit Workshop {
 
 // Whether ending the game would lose an edit, a tick or a kept puzzle.
 pub fn App.has_work(self) -> Bool {
-  (@file is none and @puzzles.size > levels.all.size)
-    or @puzzles.any(listed => listed.was_won or listed.attempt.edits_used() > 0)
+  (@file is none and @plays.size > levels.all.size)
+    or @plays.any(listed => listed.was_won or listed.attempt.edits_used() > 0)
 }
 
-pub fn App.play(edit self, command: Command) { @puzzles[@current].apply(command) }
+pub fn App.apply(edit self, command: Command) { @plays[@current].apply(command) }
 
 pub fn App.open_level(edit self, index: Size) {
-  require index < @puzzles.size
+  require index < @plays.size
 
   @current = index
-  @screen = :puzzle
+  @screen = :level
 }
 
 pub fn App.open_playground(edit self, seed: Int) {
-  @screen = :playground(Playground.new(@puzzle().attempt, seed))
+  @screen = :playground(Playground.new(@play().attempt, seed))
 }
 
 pub fn App.open_workshop(edit self) {
-  claim @screen is :workshop(shop) and shop.draft.board == @puzzle().attempt.board()
+  claim @screen is :workshop(shop) and shop.draft.board == @play().attempt.board()
   claim @screen is :workshop(shop) and shop.draft.starting_rule == Rule.still()
 
-  @screen = :workshop(Workshop.new(@puzzle().attempt.board(), @puzzle().cursor))
+  @screen = :workshop(Workshop.new(@play().attempt.board(), @play().cursor))
   @just_kept = none
 }
 
 pub fn App.leave_workshop(edit self) {
-  @screen = :puzzle
+  @screen = :level
   @focus = :screen
 }
 
 // Adds a visitor's puzzle after all the others, and shows it in the menu.
 pub fn App.keep(edit self, take made: Level) {
-  claim @puzzles == old @puzzles + [Puzzle.new(made)]
-  claim @current == (old @puzzles).size and @screen is :menu
+  claim @plays == old @plays + [Play.new(made)]
+  claim @current == (old @plays).size and @screen is :menu
 
-  @puzzles.push(Puzzle.new(made))
-  @current = @puzzles.size - 1
+  @plays.push(Play.new(made))
+  @current = @plays.size - 1
   @just_kept = @current
   @why_unsavable = none
   @screen = :menu
@@ -108,9 +109,9 @@ pub fn App.keep(edit self, take made: Level) {
 }
 
 // The first level follows the last.
-pub fn App.next_level(edit self) { @current = (@current + 1) % @puzzles.size }
+pub fn App.next_level(edit self) { @current = (@current + 1) % @plays.size }
 
-pub fn App.previous_level(edit self) { @current = (@current - 1).floor_mod(@puzzles.size) }
+pub fn App.previous_level(edit self) { @current = (@current - 1).floor_mod(@plays.size) }
 
 // Moves through the menu, and stops at its ends.
-pub fn App.scroll(edit self, by: Int) { @current = (@current + by).clamp(0, @puzzles.size - 1) }
+pub fn App.scroll(edit self, by: Int) { @current = (@current + by).clamp(0, @plays.size - 1) }

@@ -7,7 +7,7 @@ import ./input { Input }
 import ./layout
 import ./naming { Naming }
 import ./picking
-import ./puzzle { Command }
+import ./play { Command }
 import ./puzzle_file
 import ./saving { has_held_on, has_same_workshop }
 import ./workshop
@@ -16,19 +16,19 @@ const double_click_time = 500ms
 
 // The next game would be the same as this one: no edit, no tick, and no puzzle that's only here.
 spec fn has_nothing_to_lose(game: App) -> Bool {
-  (game.file is not none or game.puzzles.size <= 12)
-    and every listed in game.puzzles { listed.attempt.edits_used() == 0 and not listed.was_won }
+  (game.file is not none or game.plays.size <= 12)
+    and every listed in game.plays { listed.attempt.edits_used() == 0 and not listed.was_won }
 }
 
 // Gives the event to whatever has the focus. Returns false if it's not for the game, as Ctrl-C
 // isn't. `corner` is where the stage is on the terminal.
 pub fn handle(edit game: App, event: Event, corner: (Int, Int)) -> Bool {
   // No level is ever removed, and only the workshop adds one.
-  claim 0 <= game.puzzles.size - (old game.puzzles).size <= Int(old game.screen is :workshop(_))
+  claim 0 <= game.plays.size - (old game.plays).size <= Int(old game.screen is :workshop(_))
 
   // Only the level that's on the screen can change, so the other screens change none.
-  claim every index, before in old game.puzzles {
-    (old game.screen is :puzzle and index == old game.current) or game.puzzles[index] == before
+  claim every index, before in old game.plays {
+    (old game.screen is :level and index == old game.current) or game.plays[index] == before
   }
 
   // If there's a file, the menu only gets a puzzle that's in it.
@@ -63,7 +63,7 @@ pub fn handle(edit game: App, event: Event, corner: (Int, Int)) -> Bool {
     :screen if given is :key(:char('?')) => game.focus = :help
     :screen => match game.screen {
       :menu => in_menu(edit game, given)
-      :puzzle => in_level(edit game, given)
+      :level => in_level(edit game, given)
       :playground(_) => in_playground(edit game, given)
       :workshop(_) => in_workshop(edit game, given)
     }
@@ -114,9 +114,9 @@ fn in_menu(edit game: App, given: Input) {
     :key(:up) => game.previous_level()
     :key(:page_down) => game.scroll(layout.menu_height)
     :key(:page_up) => game.scroll(-layout.menu_height)
-    :key(:end) => game.scroll(game.puzzles.size)
-    :key(:home) => game.scroll(-game.puzzles.size)
-    :key(:enter | :char(' ')) => game.screen = :puzzle
+    :key(:end) => game.scroll(game.plays.size)
+    :key(:home) => game.scroll(-game.plays.size)
+    :key(:enter | :char(' ')) => game.screen = :level
     :key(:char('q')) if game.has_work() => game.focus = :question(:quit)
     :key(:char('q')) => ui.quit()
     :wheel(by) => game.scroll(by)
@@ -126,7 +126,7 @@ fn in_menu(edit game: App, given: Input) {
 }
 
 fn menu_click(edit game: App, column: Int, row: Int) {
-  (first, end) = layout.menu_window(game.puzzles.size, game.current)
+  (first, end) = layout.menu_window(game.plays.size, game.current)
   index = first + row - layout.menu_row
   if 0 <= column < layout.menu_width and first <= index < end {
     game.open_level(index)
@@ -147,17 +147,17 @@ fn in_level(edit game: App, given: Input) {
     :key(:char('w')) => game.open_playground(new_seed())
     :key(:char('m')) => game.open_workshop()
     :key(:char('q') | :escape) => game.screen = :menu
-    :key(key) => if puzzle_command(key) is some(command) { game.play(command) }
+    :key(key) => if level_command(key) is some(command) { game.apply(command) }
     :click(column, row) => {
-      pick = picking.in_level(game.puzzle().attempt.level, column, row) else return
-      game.play(:go(pick.motion))
-      if pick.changes { game.play(:change) }
+      pick = picking.in_level(game.play().attempt.level, column, row) else return
+      game.apply(:go(pick.motion))
+      if pick.changes { game.apply(:change) }
     }
     else => {}
   }
 }
 
-fn puzzle_command(key: Key) -> Command? {
+fn level_command(key: Key) -> Command? {
   match key {
     :char(' ') | :enter => :change
     :backspace | :delete => :put_back
@@ -174,7 +174,7 @@ fn in_playground(edit game: App, given: Input) {
     :key(:char(' ') | :enter) => playground.change()
     :key(:char('s')) => playground.switch_start(new_seed())
     :key(:char('x')) => playground.randomize(new_seed())
-    :key(:char('q' | 'w') | :escape) => game.screen = :puzzle
+    :key(:char('q' | 'w') | :escape) => game.screen = :level
     :key(key) => if motion(key) is some(wanted) { playground.go(wanted) }
     :click(column, row) => {
       pick = picking.in_table(playground.palette, column, row) else return

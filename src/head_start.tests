@@ -54,7 +54,7 @@ test "Broken conveyor is kept as a puzzle of three edits" {
 
   player.keep_and_open(3)
   expect player.shown_table() == broken
-  expect player.game.puzzle().attempt.rule == samples.titled("Broken conveyor").starting_rule
+  expect player.game.play().attempt.rule == samples.titled("Broken conveyor").starting_rule
   expect [0, 1, 2].map(example => player.rows(example).last() else "").join(" ")
     == "....GBB ...GBG. ....G.G"
   expect player.goals().join(" ") == "....GGB ....BG. ..B.G.G"
@@ -117,7 +117,7 @@ test "a later b replaces an earlier one, and the next visit has no head start" {
   _ = player.press("m")
   expect player.stars() == "G..>G .G.>."
   player.keep_and_open(2)
-  expect player.game.puzzle().attempt.rule == Rule.still()
+  expect player.game.play().attempt.rule == Rule.still()
   expect player.goals().join(" ") == growing_goals
 }
 
@@ -142,8 +142,8 @@ test "leaving asks first if b would be lost, and b does nothing in the level" {
 test "b does nothing in the menu or the playground" {
   var player = after_dust()
   before = player.press(each("q", "w"))
-  game = copy player.game.puzzles
-  expect player.press("b") == before and player.game.puzzles == game
+  game = copy player.game.plays
+  expect player.press("b") == before and player.game.plays == game
 }
 
 test "b leaves the selection and the histories alone, and takes no undo if nothing is changed" {

@@ -22,7 +22,7 @@ const on_board: Keys = [
   ("Space or Enter", "Give the boxed entry its next color"),
 ]
 
-const in_puzzle: Keys = on_board + [
+const in_level: Keys = on_board + [
   ("Backspace or Delete", "Put that entry back, which refunds its edit"),
   ("h", "Get a hint"),
   ("u", "Undo"),
@@ -68,7 +68,7 @@ const action_column = 23
 pub fn draw(edit frame: Frame, screen: Screen) {
   (place, keys) = match screen {
     :menu => ("the menu", in_menu)
-    :puzzle => ("a level", in_puzzle)
+    :level => ("a level", in_level)
     :playground(_) => ("the playground", in_playground)
     :workshop(_) => ("the workshop", in_workshop)
   }

@@ -1,26 +1,26 @@
 import ./samples { titled }
 
 test "every level has several examples, and none is met at the start" {
-  puzzle = all[each(0..all.size)]
-  expect puzzle.examples.size >= 3
-  expect not puzzle.examples.any(shown => shown.is_met(puzzle.starting_rule))
+  played = all[each(0..all.size)]
+  expect played.examples.size >= 3
+  expect not played.examples.any(shown => shown.is_met(played.starting_rule))
 }
 
 test "a level's rows and rules keep to its palette" {
-  puzzle = all[each(0..all.size)]
-  entries = puzzle.palette.entries()
-  for shown in puzzle.examples {
-    expect (shown.start + shown.target).all(color => puzzle.palette.has(color))
+  played = all[each(0..all.size)]
+  entries = played.palette.entries()
+  for shown in played.examples {
+    expect (shown.start + shown.target).all(color => played.palette.has(color))
   }
 
   for entry in entries {
-    expect puzzle.palette.has(puzzle.starting_rule.color(entry))
-    expect puzzle.palette.has(puzzle.solution.color(entry))
+    expect played.palette.has(played.starting_rule.color(entry))
+    expect played.palette.has(played.solution.color(entry))
   }
 
   // The solution changes only entries that the player can see.
-  expect puzzle.solution.distance(puzzle.starting_rule)
-    == entries.count(entry => puzzle.solution.color(entry) != puzzle.starting_rule.color(entry))
+  expect played.solution.distance(played.starting_rule)
+    == entries.count(entry => played.solution.color(entry) != played.starting_rule.color(entry))
 }
 
 test "a table that isn't the known solution wins too" {

@@ -40,11 +40,11 @@ pub fn draw(edit frame: Frame, game: App) {
 }
 
 fn draw_status(edit frame: Frame, game: App) {
-  solved = game.puzzles.count(listed => listed.was_won)
-  if solved == game.puzzles.size {
+  solved = game.plays.count(listed => listed.was_won)
+  if solved == game.plays.size {
     paint.status(edit frame, "You've solved all {solved} levels. Well done!", paint.good)
   } else {
-    paint.status(edit frame, "{solved} of {game.puzzles.size} solved", paint.faint)
+    paint.status(edit frame, "{solved} of {game.plays.size} solved", paint.faint)
     if game.just_kept == game.current {
       frame.put(picture_column, layout.status_row, news_of_keeping(game), paint.good)
     }
@@ -59,7 +59,7 @@ fn draw_status(edit frame: Frame, game: App) {
 }
 
 fn news_of_keeping(game: App) -> Text {
-  name = game.puzzle().attempt.level.title
+  name = game.play().attempt.level.title
   if game.file is none {
     "Kept “{name}” until the game ends."
   } else {
@@ -68,10 +68,10 @@ fn news_of_keeping(game: App) -> Text {
 }
 
 fn draw_list(edit frame: Frame, game: App) {
-  (first, end) = layout.menu_window(game.puzzles.size, game.current)
-  digits = "{game.puzzles.size}".size
+  (first, end) = layout.menu_window(game.plays.size, game.current)
+  digits = "{game.plays.size}".size
   for index in first..end {
-    listed = game.puzzles[index]
+    listed = game.plays[index]
     row = layout.menu_row + index - first
     number = "{index + 1}".pad_start(digits)
     label = " {number}  {listed.attempt.level.title}".pad_end(layout.menu_width - 3)
@@ -79,7 +79,7 @@ fn draw_list(edit frame: Frame, game: App) {
     if listed.was_won { frame.put(1, row, "✓", paint.good) }
   }
 
-  below = game.puzzles.size - end
+  below = game.plays.size - end
   if first > 0 {
     frame.put(4, layout.menu_row - 1, "↑ {first} more", paint.faint)
   }

@@ -51,12 +51,12 @@ test "a double click on any part of any level's name just opens it" {
   var player = Player.at_menu()
   (column, row) = (each(0..28), each(9..21))
   _ = player.click(column, row)
-  opened = copy player.game.puzzles
-  expect player.game.screen is :puzzle and player.game.current == row - 9
+  opened = copy player.game.plays
+  expect player.game.screen is :level and player.game.current == row - 9
   for pause in [0ms, 150ms, 300ms] {
     player.session.advance(pause)
     _ = player.click(column, row)
-    expect player.game.puzzles == opened
+    expect player.game.plays == opened
   }
 }
 
@@ -139,7 +139,7 @@ fn words_on(game: App) -> Text {
 
 // Returns what the menu should say, from top to bottom.
 fn wanted_words(game: App, solved: Size, news: Str) -> Text {
-  count = game.puzzles.size
+  count = game.plays.size
   (first, end) = layout.menu_window(count, game.current)
   var parts: List<Text> = ["WRITE THE LOCAL RULE"]
   if game.why_unsavable is some(reason) { parts.push("Puzzles can't be saved: {reason}.") }
@@ -147,7 +147,7 @@ fn wanted_words(game: App, solved: Size, news: Str) -> Text {
   if first > 0 { parts.push("↑ {first} more") }
   for index in first..end {
     tick = if index < solved { "✓" } else { "" }
-    parts.push("{tick} {index + 1} {game.puzzles[index].attempt.level.title}")
+    parts.push("{tick} {index + 1} {game.plays[index].attempt.level.title}")
   }
 
   if end < count { parts.push("↓ {count - end} more") }
@@ -174,7 +174,7 @@ test "every mix of the menu's messages can be read whole, and so can the list" {
   has_kept = each(false, true)
   if has_kept { game.keep(made) }
 
-  solved = game.puzzles.size - each(0, 1)
+  solved = game.plays.size - each(0, 1)
   var player = Player.at_menu(game)
   for index in 0..solved {
     player.game.open_level(index)
@@ -190,7 +190,7 @@ test "every mix of the menu's messages can be read whole, and so can the list" {
     "Kept “{made.title}” until the game ends."
   }
 
-  last = game.puzzles.size - 1
+  last = game.plays.size - 1
   for highlighted in [0, last / 2, last] {
     game.scroll(highlighted - game.current)
     for focus in [app.Focus.screen, :question(:quit)] {

@@ -27,7 +27,7 @@ test "the visitor is told why a name or a character is refused" {
   refused = player.press("m k{each("\r", "  \r", "é", "1234567890123456789")}")
   expect refused.contains("Type a name: ")
     and refused.contains("1 to 18 printable ASCII characters.")
-  expect not player.press(backspace).contains("ASCII") and player.game.puzzles.size == 12
+  expect not player.press(backspace).contains("ASCII") and player.game.plays.size == 12
 }
 
 test "Esc goes back from the name to the workshop as it was, and clicks do nothing meanwhile" {

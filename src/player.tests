@@ -85,7 +85,7 @@ pub fn Player.set_entries(edit self, changes: Str) {
 
 // Asks for a hint and changes its entry until the level is won. An entry takes at most two changes.
 pub fn Player.win_by_hints(edit self) {
-  for _ in 0..2 * @game.puzzle().attempt.level.allowance {
+  for _ in 0..2 * @game.play().attempt.level.allowance {
     if not @press("h").contains("Hint") { break }
     _ = @press(" ")
   }

@@ -3,7 +3,7 @@ import ./board { Board, Seed }
 import ./design { Draft, Name }
 import ./level { Level }
 import ./levels
-import ./puzzle { Puzzle }
+import ./play { Play }
 import ./rule { Color, Palette, Rule }
 
 pub fn titled(title: Str) -> Level {
@@ -11,8 +11,8 @@ pub fn titled(title: Str) -> Level {
 }
 
 // Returns the level after a player has entered this table, which its allowance has to let them.
-pub fn entered(played: Level, wanted: Rule) -> Puzzle {
-  var shown = Puzzle.new(played)
+pub fn entered(played: Level, wanted: Rule) -> Play {
+  var shown = Play.new(played)
   for entry in wanted.differences(played.starting_rule) {
     shown.apply(:go(:select_entry(entry)))
     for _ in 1..played.palette.size {
@@ -24,7 +24,7 @@ pub fn entered(played: Level, wanted: Rule) -> Puzzle {
   shown
 }
 
-pub fn solved(played: Level) -> Puzzle { entered(played, played.solution) }
+pub fn solved(played: Level) -> Play { entered(played, played.solution) }
 
 // The board of a level that hasn't been touched, with these changes to its table.
 pub fn level_board(title: Str, changes: Str = "") -> Board {

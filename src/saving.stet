@@ -8,7 +8,7 @@ import tasks
 import extra/term_ui as ui
 import ./app { App }
 import ./level { Level }
-import ./puzzle { Puzzle }
+import ./play { Play }
 import ./puzzle_file { Held }
 import ./puzzle_text { BadLine }
 
@@ -26,7 +26,7 @@ spec fn unsaved_puzzle(game: App) -> Level? {
 // If there was such a puzzle, it's now in the menu or still on offer, exactly as it was.
 pub spec fn has_held_on(before: App, after: App) -> Bool {
   made = unsaved_puzzle(before) else return true
-  after.puzzles == before.puzzles + [Puzzle.new(made)] or unsaved_puzzle(after) == made
+  after.plays == before.plays + [Play.new(made)] or unsaved_puzzle(after) == made
 }
 
 // If the workshop is still open, it has the same draft, undos and selection.
@@ -46,7 +46,7 @@ pub fn is_due(game: App) -> Bool {
 }
 
 pub fn resume(edit game: App) {
-  claim game.puzzles.starts_with(old game.puzzles) and has_held_on(old game, game)
+  claim game.plays.starts_with(old game.plays) and has_held_on(old game, game)
   claim has_same_workshop(old game, game)
   claim before App.keep(_, kept) {
     old game.file is none or puzzle_file.add(kept: kept) returned _

@@ -8,7 +8,7 @@ import ./layout
 import ./menu_view
 import ./paint
 import ./playground_view
-import ./puzzle_view
+import ./level_view
 import ./saving
 import ./workshop_view
 
@@ -42,7 +42,7 @@ fn stage(game: App, has_colors: Bool) -> Frame {
   match game.screen {
     _ if game.focus is :help => help_view.draw(edit frame, game.screen)
     :menu => menu_view.draw(edit frame, game)
-    :puzzle => puzzle_view.draw(edit frame, game.puzzle(), game.current + 1, has_colors)
+    :level => level_view.draw(edit frame, game.play(), game.current + 1, has_colors)
     :playground(shown) => playground_view.draw(edit frame, shown, has_colors)
     :workshop(shown) => workshop_view.draw(edit frame, shown, game.focus, has_colors)
   }

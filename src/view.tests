@@ -19,9 +19,9 @@ test "no keys or clicks break the game" (level_choice: u8, actions: Actions) {
   for action in actions {
     screen = player.act(action, useful_keys)
     if player.session.has_quit() { return }
-    if player.game.screen is :puzzle and player.game.focus is not :help {
+    if player.game.screen is :level and player.game.focus is not :help {
       // The stars, the verdicts and the banner all tell the same story.
-      attempt = player.game.puzzle().attempt
+      attempt = player.game.play().attempt
       expect screen.count("*") == attempt.edits_used() <= attempt.level.allowance
       expect screen.contains("Solved!") == not screen.contains("✗")
       expect screen.contains("Solved!") == (screen.count("goal met") == attempt.level.examples.size)

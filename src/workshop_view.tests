@@ -40,7 +40,7 @@ test "a visitor tries a row of their own, and the level keeps its table and its 
   expect player.press("u").contains("nothing to undo")
   expect player.press("q") == won
   expect player.press("u").contains("Edits used: 1 of 2")
-  expect player.game.puzzle().attempt.rule == Rule.still().with_changes("G..>G")
+  expect player.game.play().attempt.rule == Rule.still().with_changes("G..>G")
 }
 
 test "a refused change says why" {
@@ -110,7 +110,7 @@ test "whatever is done in the workshop, its histories follow its table, and no l
 ) {
   var player = Player.in_level(levels.all[level_choice % levels.all.size].title)
   _ = player.press("h m")
-  before = copy player.game.puzzles
+  before = copy player.game.plays
   for action in actions {
     _ = player.act(action, workshop_keys)
     screen = player.screen()
@@ -127,7 +127,7 @@ test "whatever is done in the workshop, its histories follow its table, and no l
     }
   }
 
-  expect player.game.puzzles == before
+  expect player.game.plays == before
 }
 
 test "a kept puzzle follows level 12, and plays like any other" {

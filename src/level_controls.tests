@@ -47,8 +47,8 @@ test "a click selects a cell or an entry, and a click on a result changes it" {
 test "a click on a target selects the ending's cell above it" {
   var player = Player.in_level("Dust")
   _ = player.click(20, each(9, 10))
-  expect player.game.puzzle().cursor.side == :histories
-  expect player.game.puzzle().cursor.spot == Spot { example: 0, step: 3, column: 2 }
+  expect player.game.play().cursor.side == :histories
+  expect player.game.play().cursor.spot == Spot { example: 0, step: 3, column: 2 }
 }
 
 test "a click on any cell that's shown boxes the entry for the three cells above it" {

@@ -6,18 +6,18 @@ import ./entry_grid { Direction }
 import ./keyboard { down, left, right }
 import ./levels
 import ./player { Player, dust_after }
-import ./puzzle
+import ./play
 import ./rule { Entry, Row }
 import ./samples { Dice, level_board, solved, titled }
 import ./screen_reader { Screen, message_on, neighborhood }
 
-fn drawn(shown: Puzzle, has_colors: Bool = true) -> Frame {
+fn drawn(shown: Play, has_colors: Bool = true) -> Frame {
   var frame = paint.blank((80, 24))
   draw(edit frame, shown, 1, has_colors)
   frame
 }
 
-fn seen_on(terminal: ColorSupport, shown: Puzzle) -> Screen {
+fn seen_on(terminal: ColorSupport, shown: Play) -> Screen {
   screen_reader.on_terminal(drawn(shown, has_colors: terminal != :no_color), terminal)
 }
 
@@ -34,7 +34,7 @@ fn by_hand(screen: Screen, start: Row, steps: Size) -> List<Row> {
   rows
 }
 
-fn expect_table(screen: Screen, shown: Puzzle) {
+fn expect_table(screen: Screen, shown: Play) {
   played = shown.attempt.level
   lines = screen.rule_table()
   expect lines.size == played.palette.size.pow(3)
@@ -47,7 +47,7 @@ fn expect_table(screen: Screen, shown: Puzzle) {
 }
 
 // The cursor and the arrows above it cover any •.
-fn expected_mark(shown: Puzzle, rows: [Row], spot: Spot, has_colors: Bool) -> Text {
+fn expected_mark(shown: Play, rows: [Row], spot: Spot, has_colors: Bool) -> Text {
   cursor = shown.cursor.spot
   if shown.cursor.side == :histories and spot.example == cursor.example {
     if spot == cursor {
@@ -63,7 +63,7 @@ fn expected_mark(shown: Puzzle, rows: [Row], spot: Spot, has_colors: Bool) -> Te
   if shown.selected_entry() == neighborhood(rows[spot.step - 1], spot.column) { "•" } else { "" }
 }
 
-fn expect_histories(screen: Screen, shown: Puzzle) {
+fn expect_histories(screen: Screen, shown: Play) {
   examples = shown.attempt.level.examples
   histories = screen.histories()
   expect histories.size == examples.size
@@ -86,7 +86,7 @@ fn expect_histories(screen: Screen, shown: Puzzle) {
   }
 }
 
-fn expect_drawn(shown: Puzzle, screen: Screen) {
+fn expect_drawn(shown: Play, screen: Screen) {
   expect_table(screen, shown)
   expect_histories(screen, shown)
 }
@@ -96,7 +96,7 @@ test "every level shows its table, histories and goals in their colors, on every
   var shown = if each(false, true) {
     solved(levels.all[index])
   } else {
-    Puzzle.new(levels.all[index])
+    Play.new(levels.all[index])
   }
 
   shown.apply(:go(:switch_side))
@@ -122,7 +122,7 @@ type Pokes = List<Poke> where it.size <= 12
 
 test "the screen follows any edits" (level_choice: u8, pokes: Pokes) {
   played = levels.all[level_choice % levels.all.size]
-  var shown = Puzzle.new(played)
+  var shown = Play.new(played)
   for poke in pokes {
     example = poke.example % played.examples.size
     step = poke.step % (played.examples[example].steps + 1)
@@ -135,14 +135,14 @@ test "the screen follows any edits" (level_choice: u8, pokes: Pokes) {
 }
 
 test "without colors, the selected cell's color can still be read" {
-  var shown = Puzzle.new(titled("Meet halfway"))
+  var shown = Play.new(titled("Meet halfway"))
   shown.apply(:go(:select_cell(Spot { example: 0, step: 0, column: 5 })))
   expect seen_on(:no_color, shown).histories()[0].rows[0][5].color == :blue
 }
 
 fn expect_playable(made: Draft) {
   kept = design.to_level(made, "Mine")
-  for shown in [Puzzle.new(kept), solved(kept)] {
+  for shown in [Play.new(kept), solved(kept)] {
     frame = drawn(shown)
     expect_drawn(shown, Screen.new(frame))
     message = if shown.attempt.is_won() { "Solved! {kept.lesson}" } else { kept.task }

@@ -4,9 +4,9 @@ import ./board { Spot }
 import ./board_view
 import ./layout
 import ./paint
-import ./puzzle { Notice, Puzzle }
+import ./play { Notice, Play }
 
-pub fn draw(edit frame: Frame, shown: Puzzle, number: Int, has_colors: Bool) {
+pub fn draw(edit frame: Frame, shown: Play, number: Int, has_colors: Bool) {
   attempt = shown.attempt
   played = attempt.level
   draw_header(edit frame, shown, number)
@@ -16,7 +16,7 @@ pub fn draw(edit frame: Frame, shown: Puzzle, number: Int, has_colors: Bool) {
   paint.key_help(edit frame, keys(shown))
 }
 
-fn keys(shown: Puzzle) -> List<(Str, Str)> {
+fn keys(shown: Play) -> List<(Str, Str)> {
   if shown.attempt.is_won() {
     return [
       ("n", "next level"),
@@ -40,7 +40,7 @@ fn keys(shown: Puzzle) -> List<(Str, Str)> {
   ]
 }
 
-fn draw_header(edit frame: Frame, shown: Puzzle, number: Int) {
+fn draw_header(edit frame: Frame, shown: Play, number: Int) {
   played = shown.attempt.level
   frame.put(1, 0, "Level {number}: {played.title}", paint.strong)
 
@@ -57,7 +57,7 @@ fn draw_header(edit frame: Frame, shown: Puzzle, number: Int) {
   paint.paragraph(edit frame, layout.task_row, message)
 }
 
-fn draw_target(edit frame: Frame, shown: Puzzle, example: Size) {
+fn draw_target(edit frame: Frame, shown: Play, example: Size) {
   played = shown.attempt.level
   wanted = played.examples[example]
   step = layout.target_step(played.seeds(), example)
@@ -92,7 +92,7 @@ fn notice_text(notice: Notice) -> Text {
   }
 }
 
-fn draw_status(edit frame: Frame, shown: Puzzle) {
+fn draw_status(edit frame: Frame, shown: Play) {
   if shown.notice is some(notice) {
     style = if notice is :try_color(_) { paint.good } else { paint.bad }
     return paint.status(edit frame, notice_text(notice), style)

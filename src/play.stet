@@ -10,7 +10,7 @@ pub type Command = go(Motion) | change | put_back | undo | reset | hint
 // What the player is told about their last command.
 pub type Notice = no_edits_left | start_is_given | nothing_to_undo | try_color(Color)
 
-pub type Puzzle {
+pub type Play {
   pub readonly attempt: Attempt,
   pub readonly cursor: Cursor,
   pub readonly notice: Notice? = none,
@@ -20,20 +20,20 @@ pub type Puzzle {
   claim @cursor.is_on(@attempt.board())
 
 // The histories' cursor begins above the first cell that ends up wrong.
-pub fn Puzzle.new(take played: Level) -> Puzzle {
+pub fn Play.new(take played: Level) -> Play {
   claim result.attempt == Attempt.new(played) and not result.was_won
 
   column = played.examples[0].wrong_columns(played.starting_rule).first() else 0
-  Puzzle {
+  Play {
     cursor: Cursor { spot: Spot { example: 0, step: 1, column } },
     attempt: Attempt.new(played),
   }
 }
 
-pub fn Puzzle.selected_entry(self) -> Entry? { @cursor.selected_entry(@attempt.board()) }
+pub fn Play.selected_entry(self) -> Entry? { @cursor.selected_entry(@attempt.board()) }
 
 // What each command does to the table and its undos.
-spec fn has_obeyed(before: Puzzle, command: Command, after: Attempt) -> Bool {
+spec fn has_obeyed(before: Play, command: Command, after: Attempt) -> Bool {
   tried = before.attempt
   played = tried.level
   match command {
@@ -56,7 +56,7 @@ spec fn has_obeyed(before: Puzzle, command: Command, after: Attempt) -> Bool {
   }
 }
 
-pub fn Puzzle.apply(edit self, command: Command) {
+pub fn Play.apply(edit self, command: Command) {
   claim has_obeyed(old self, command, @attempt)
   claim @attempt.level == old @attempt.level
   claim @was_won == (old @was_won or @attempt.is_won())
@@ -92,7 +92,7 @@ pub fn Puzzle.apply(edit self, command: Command) {
   if @attempt.is_won() { @was_won = true }
 }
 
-fn Puzzle.recolor(edit self, color_for: fn(Attempt, Entry) -> Color) {
+fn Play.recolor(edit self, color_for: fn(Attempt, Entry) -> Color) {
   entry = @cursor.begin_edit(@attempt.board()) else {
     @notice = :start_is_given
     return

@@ -4,10 +4,10 @@ import ./samples { titled }
 
 const speck = Entry { left: :empty, own: :gold, right: :empty }
 
-fn after(title: Str, commands: [Command]) -> Puzzle {
-  var puzzle = Puzzle.new(titled(title))
-  for command in commands { puzzle.apply(command) }
-  puzzle
+fn after(title: Str, commands: [Command]) -> Play {
+  var play = Play.new(titled(title))
+  for command in commands { play.apply(command) }
+  play
 }
 
 fn cell(example: Size, step: Size, column: Size) -> Command {
@@ -23,15 +23,15 @@ test "selecting a cell jumps to its entry, and changing that can win" {
 }
 
 test "a second change goes to the same entry, though another now produces the cell" {
-  puzzle = after("Dust", [cell(0, 3, 2), :change, :change])
-  expect puzzle.selected_entry() == speck and puzzle.attempt.edits_used() == 0
-  expect puzzle.was_won and not puzzle.attempt.is_won()
+  play = after("Dust", [cell(0, 3, 2), :change, :change])
+  expect play.selected_entry() == speck and play.attempt.edits_used() == 0
+  expect play.was_won and not play.attempt.is_won()
 }
 
 test "a starting cell has no entry to change" {
-  puzzle = after("Dust", [cell(0, 0, 2), :change])
-  expect puzzle.selected_entry() is none and puzzle.attempt.edits_used() == 0
-  expect puzzle.notice == :start_is_given
+  play = after("Dust", [cell(0, 0, 2), :change])
+  expect play.selected_entry() is none and play.attempt.edits_used() == 0
+  expect play.notice == :start_is_given
 }
 
 test "an entry or a cell that isn't on the screen can't be selected" {
@@ -76,18 +76,18 @@ test "the arrows cross between the table and histories of different sizes" {
 
 test "the arrows reach every entry, and stop at the top and the bottom" {
   played = titled(each("Dust", "Meet halfway"))
-  var puzzle = Puzzle.new(played), seen = Set<Entry?>()
+  var play = Play.new(played), seen = Set<Entry?>()
   for _ in 0..entry_grid.column_count(played.palette) {
-    for _ in 0..10 { puzzle.apply(:go(:move(:up))) }
+    for _ in 0..10 { play.apply(:go(:move(:up))) }
     for _ in 0..10 {
-      seen.add(puzzle.selected_entry())
-      puzzle.apply(:go(:move(:down)))
+      seen.add(play.selected_entry())
+      play.apply(:go(:move(:down)))
     }
 
-    puzzle.apply(:go(:move(:right)))
+    play.apply(:go(:move(:right)))
   }
 
-  expect seen.size == played.palette.entries().size and puzzle.cursor.side == :histories
+  expect seen.size == played.palette.entries().size and play.cursor.side == :histories
 }
 
 type Stray = move(Direction) | switch_side | change | put_back | undo
@@ -102,23 +102,23 @@ table stray_command(stray: Stray) -> Command {
 
 test "after any play, following the hints wins" (level_choice: u8, strays: List<Stray>) {
   played = levels.all[level_choice % levels.all.size]
-  var puzzle = Puzzle.new(played)
+  var play = Play.new(played)
   for stray in strays {
-    puzzle.apply(stray_command(stray))
+    play.apply(stray_command(stray))
 
     // The selected entry is always one that's on the screen.
-    if puzzle.selected_entry() is some(entry) { expect played.palette.entries().has(entry) }
+    if play.selected_entry() is some(entry) { expect played.palette.entries().has(entry) }
   }
 
   // Each hint mends one of the player's edits, or makes one of the solution's.
   for _ in 0..2 * played.allowance {
-    puzzle.apply(:hint)
-    some(:try_color(color)) = puzzle.notice else break
-    entry = puzzle.selected_entry() else panic("a hint selects an entry")
+    play.apply(:hint)
+    some(:try_color(color)) = play.notice else break
+    entry = play.selected_entry() else panic("a hint selects an entry")
     for _ in 1..played.palette.size {
-      if puzzle.attempt.rule.color(entry) != color { puzzle.apply(:change) }
+      if play.attempt.rule.color(entry) != color { play.apply(:change) }
     }
   }
 
-  expect puzzle.attempt.is_won()
+  expect play.attempt.is_won()
 }
