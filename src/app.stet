@@ -78,8 +78,8 @@ pub fn App.open_level(edit self, index: Size) {
   @screen = :level
 }
 
-pub fn App.open_playground(edit self, seed: Int) {
-  @screen = :playground(Playground.new(@play().attempt, seed))
+pub fn App.open_playground(edit self, roll: Int) {
+  @screen = :playground(Playground.new(@play().attempt, roll))
 }
 
 pub fn App.open_workshop(edit self) {

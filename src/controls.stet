@@ -139,12 +139,12 @@ fn ignore_double_click(edit game: App) {
   game.ignores_clicks_until = ui.elapsed() + double_click_time
 }
 
-// Only the menu quits, so that one stray key can't lose the player's tables.
+// q only goes back to the menu, so that one stray key can't lose the player's tables.
 fn in_level(edit game: App, given: Input) {
   match given {
     :key(:char('n')) => game.next_level()
     :key(:char('p')) => game.previous_level()
-    :key(:char('w')) => game.open_playground(new_seed())
+    :key(:char('w')) => game.open_playground(new_roll())
     :key(:char('m')) => game.open_workshop()
     :key(:char('q') | :escape) => game.screen = :menu
     :key(key) => if level_command(key) is some(command) { game.apply(command) }
@@ -172,8 +172,8 @@ fn in_playground(edit game: App, given: Input) {
   :playground(playground) = edit game.screen else panic("the playground isn't open")
   match given {
     :key(:char(' ') | :enter) => playground.change()
-    :key(:char('s')) => playground.switch_start(new_seed())
-    :key(:char('x')) => playground.randomize(new_seed())
+    :key(:char('s')) => playground.switch_start(new_roll())
+    :key(:char('x')) => playground.randomize(new_roll())
     :key(:char('q' | 'w') | :escape) => game.screen = :level
     :key(key) => if motion(key) is some(wanted) { playground.go(wanted) }
     :click(column, row) => {
@@ -229,4 +229,4 @@ fn motion(key: Key) -> Motion? {
   }
 }
 
-fn new_seed() -> Int { Random.below(1 << 30) }
+fn new_roll() -> Int { Random.below(1 << 30) }

@@ -37,7 +37,8 @@ pub fn meets_all(examples: [Example], tried: Rule) -> Bool {
   examples.all(example => example.is_met(tried))
 }
 
-// The levels are constants, so one that breaks these conditions stops the build.
+// One of the game's own twelve, or a puzzle that a visitor made. Its conditions are checked by the
+// build for the twelve, and by the running game for a puzzle.
 pub data Level {
   title: Text,
   task: Text,

@@ -154,7 +154,7 @@ test "the narrowest, widest and longest examples fit side by side" {
   (made, widest) =
     each((level_board("Dust", ".G.>."), 24), (level_board("Meet halfway", ".G.>B"), 15))
   widths = each([3, 3, widest], [widest, 3, 3], [4, 5, 4])
-  seeds = widths.map(width => Seed { start: rule.single_seed(width), steps: 12 })
+  seeds = widths.map(width => Seed { start: rule.one_gold_cell(width), steps: 12 })
   expect_playable(Draft(Board { ..made, seeds }))
 }
 

@@ -16,7 +16,7 @@ const picture_column = layout.menu_width + 1
 
 // Rule 30, grown from one cell.
 const picture =
-  Rule.still().with_changes("G..>G ..G>G GG.>. GGG>.").history(rule.single_seed(51), 23)
+  Rule.still().with_changes("G..>G ..G>G GG.>. GGG>.").history(rule.one_gold_cell(51), 23)
 
 pub fn draw(edit frame: Frame, game: App) {
   frame.put(1, 0, "WRITE THE LOCAL RULE", Style {

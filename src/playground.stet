@@ -5,7 +5,8 @@ import ./cursor { Motion }
 import ./entry_grid
 import ./rule { Color, Entry, Palette, Row, Rule }
 
-// A scattered row is kept as its random seed, so that it stays put while the table is edited.
+// A roll is a random number, from which a whole row or table is drawn. A scattered row is kept as
+// its roll, so that it stays put while the table is edited.
 type Start = one_cell | scattered(Int)
 
 pub type Playground {
@@ -16,16 +17,16 @@ pub type Playground {
 }
 
 // A level that grows a pattern from one cell does so here too.
-pub fn Playground.new(from: Attempt, seed: Int) -> Playground {
+pub fn Playground.new(from: Attempt, roll: Int) -> Playground {
   claim result.rule == from.rule and result.palette == from.level.palette
 
   grows_from_one =
-    from.level.examples.any(example => { example.start == rule.single_seed(example.start.size) })
+    from.level.examples.any(example => { example.start == rule.one_gold_cell(example.start.size) })
 
   Playground {
     palette: from.level.palette,
     rule: from.rule,
-    start: if grows_from_one { :one_cell } else { :scattered(seed) },
+    start: if grows_from_one { :one_cell } else { :scattered(roll) },
   }
 }
 
@@ -44,17 +45,17 @@ pub fn Playground.change(edit self) {
   @rule = @rule.changed(@entry, @palette.next(@rule.color(@entry)))
 }
 
-pub fn Playground.switch_start(edit self, seed: Int) {
+pub fn Playground.switch_start(edit self, roll: Int) {
   @start = match @start {
-    :one_cell => :scattered(seed)
+    :one_cell => :scattered(roll)
     :scattered(_) => :one_cell
   }
 }
 
 // Fills the table at random. Empty space stays empty, or else the background would flash in
 // stripes.
-pub fn Playground.randomize(edit self, seed: Int) {
-  var rng = random.new(seed)
+pub fn Playground.randomize(edit self, roll: Int) {
+  var rng = random.new(roll)
   for entry in @palette.entries() {
     is_all_empty = entry == Entry { left: :empty, own: :empty, right: :empty }
     color = if is_all_empty { Color.empty } else { random_color(edit rng, @palette) }
@@ -63,8 +64,8 @@ pub fn Playground.randomize(edit self, seed: Int) {
 }
 
 pub fn Playground.history(self, width: Size, steps: Size) -> List<Row> {
-  :scattered(seed) = @start else return @rule.history(rule.single_seed(width), steps)
-  var rng = random.new(seed)
+  :scattered(roll) = @start else return @rule.history(rule.one_gold_cell(width), steps)
+  var rng = random.new(roll)
   @rule.history(List.filled_by(width, _ => random_color(edit rng, @palette)), steps)
 }
 

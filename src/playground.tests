@@ -22,16 +22,16 @@ test "the start is one cell or a scatter, which an edit leaves alone" {
   expect playground.history(60, 0) == scatter
 }
 
-test "a random two-color rule never shows blue" (seed: Int) {
+test "a random two-color rule never shows blue" (roll: Int) {
   var playground = opened_after_winning("Dust")
-  playground.randomize(seed)
+  playground.randomize(roll)
   expect not playground.history(20, 5).any(row => row.has(:blue))
 }
 
-test "a random rule leaves empty space empty" (seed: Int) {
+test "a random rule leaves empty space empty" (roll: Int) {
   var playground = opened_after_winning(each("Dust", "Take away"))
   playground.change()
-  playground.randomize(seed)
+  playground.randomize(roll)
   expect playground.rule.color(Entry { left: :empty, own: :empty, right: :empty }) == :empty
 }
 

@@ -13,10 +13,10 @@ fn seen_on(terminal: ColorSupport, shown: Playground) -> Screen {
 }
 
 test "the picture is the history of the table beside it, on every terminal" {
-  seed = each(1..=3)
+  roll = each(1..=3)
   (title, left) = each(("Dust", 12), ("Meet halfway", 34))
-  var shown = Playground.new(Attempt.new(titled(title)), seed)
-  shown.randomize(seed)
+  var shown = Playground.new(Attempt.new(titled(title)), roll)
+  shown.randomize(roll)
   screen = seen_on(:true_color, shown)
   results = screen.results()
   rows = screen.picture(left, 4, 80 - left, 36)
@@ -74,12 +74,12 @@ test "in the playground, s changes only the start, and x only the table" {
   _ = player.press("w")
   expect player.top_of_picture().count(color => color == :gold) > 1
   expect player.press("s").contains("Playground: Rule 204")
-  expect player.top_of_picture() == rule.single_seed(68)
+  expect player.top_of_picture() == rule.one_gold_cell(68)
 
   var titles = Set<Text>()
   for _ in 0..10 {
     titles.add(player.press("x").lines()[0])
-    expect player.top_of_picture() == rule.single_seed(68)
+    expect player.top_of_picture() == rule.one_gold_cell(68)
   }
 
   expect titles.size > 2

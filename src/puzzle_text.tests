@@ -9,10 +9,10 @@ fn quick_hum() -> Level { kept_dust("Quick Hum 2") }
 
 test "a line is written and read in the documented form" {
   expect line(quick_hum()) == good and parse(good) == [quick_hum()]
-  [staffs] =
+  [chase] =
     parse("\" Chase\"|G.B 1|B.. 2|... 12|  G.B>G   B..>B|3 colors") else panic("it's one line")
-  expect staffs.title == "Chase" and staffs.allowance == 2
-  expect staffs.examples.map(example => rule.row_text(example.target)) == ["GGB", "BBB", "..."]
+  expect chase.title == "Chase" and chase.allowance == 2
+  expect chase.examples.map(example => rule.row_text(example.target)) == ["GGB", "BBB", "..."]
 }
 
 test "a head start is written and read in the documented form" {
@@ -21,10 +21,10 @@ test "a head start is written and read in the documented form" {
 }
 
 test "a head start may have entries that produce no cell, and the solution may take one back" {
-  [staffs] = parse(`"then"|G.B 1|B.. 2|... 12|BBB>. G.B>B  then G.B>. B..>B|3 colors`)
+  [chase] = parse(`"then"|G.B 1|B.. 2|... 12|BBB>. G.B>B  then G.B>. B..>B|3 colors`)
     else panic("it's one line")
-  expect staffs.starting_rule == Rule.still().with_changes("BBB>. G.B>B")
-  expect staffs.solution == Rule.still().with_changes("BBB>. B..>B") and staffs.allowance == 2
+  expect chase.starting_rule == Rule.still().with_changes("BBB>. G.B>B")
+  expect chase.solution == Rule.still().with_changes("BBB>. B..>B") and chase.allowance == 2
 }
 
 test "blank lines, CR LF and a byte-order mark make no difference" {

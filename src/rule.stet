@@ -227,7 +227,7 @@ pub fn Rule.history(self, start: [Color], steps: Size) -> List<Row> {
 }
 
 // An empty row with one gold cell in the middle.
-pub fn single_seed(width: Size) -> Row {
+pub fn one_gold_cell(width: Size) -> Row {
   List.filled_by(width, column => if column == width / 2 { Color.gold } else { :empty })
 }
 

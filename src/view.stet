@@ -12,8 +12,8 @@ import ./level_view
 import ./saving
 import ./workshop_view
 
-// This runs again after every event, so change the state only inside a handler. There are two: one
-// for the timer of a save that's waiting, which runs in a window of any size, and one for events.
+// This runs again after every event, so change the state only inside a handler. Two do: the timer
+// of a save that's waiting, which runs in a window of any size, and the one for events.
 pub fn show(edit game: App, has_colors: Bool) {
   if saving.is_due(game) { saving.resume(edit game) }
   ui.with_size((columns, rows) => {
