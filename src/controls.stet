@@ -3,6 +3,7 @@ import extra/term_ui as ui
 import extra/tui { Event, Key }
 import ./app { App, Question }
 import ./cursor { Motion }
+import ./design
 import ./input { Input }
 import ./layout
 import ./naming { Naming }
@@ -40,6 +41,17 @@ pub fn handle(edit game: App, event: Event, corner: (Int, Int)) -> Bool {
   claim before ui.quit() {
     has_nothing_to_lose(old game)
       or (old game.focus is :question(:quit) and event is :key(:char('y' | 'Y'), :plain))
+  }
+
+  // k asks for a name, exactly if the puzzle wouldn't be won before it's touched.
+  claim if old game.focus is :screen
+      and old game.screen is :workshop(shop)
+      and event is :key(:char('k' | 'K'), :plain) {
+    if design.is_already_won(shop.draft) {
+      game.focus is :screen
+    } else {
+      game.focus is :naming(naming) and naming.typed == ""
+    }
   }
 
   // Until a question is answered, no other key, click or paste changes anything.
