@@ -2,8 +2,8 @@
 import ./level { Level }
 import ./levels
 import ./naming { Naming }
-import ./playground { Playground }
 import ./play { Command, Play }
+import ./playground { Playground }
 import ./rule { Rule }
 import ./workshop { Workshop }
 

@@ -5,8 +5,8 @@ import ./design { Draft }
 import ./entry_grid { Direction }
 import ./keyboard { down, left, right }
 import ./levels
-import ./player { Player, dust_after }
 import ./play
+import ./player { Player, dust_after }
 import ./rule { Entry, Row }
 import ./samples { Dice, level_board, solved, titled }
 import ./screen_reader { Screen, message_on, neighborhood }

@@ -5,10 +5,10 @@ import ./app { App }
 import ./controls
 import ./help_view
 import ./layout
+import ./level_view
 import ./menu_view
 import ./paint
 import ./playground_view
-import ./level_view
 import ./saving
 import ./workshop_view
 
