@@ -26,7 +26,7 @@ None.
 - A click on a goal's cell selects the ending's cell above it.
 - All levels are open from the start, and the first follows the last. Each keeps its table and its undos until the program ends.
 - A level keeps its tick in the menu once it has been won, even with hints, and even if its table is changed afterward.
-- A win whose histories aren't the known solution's gets a second lesson that's true of it. In Take away, every win is told just that it gets all three sums right.
+- A win with the known solution's histories gets the level's own lesson, and any other gets a second one that's true of it. In Take away, every win is told just that it gets all three sums right.
 - A hint leads toward the known solution, so it may ask for an edit to be changed that was on the way to another one.
 
 ### The playground
@@ -36,7 +36,7 @@ None.
 ### The workshop
 - It opens with the level's selection. If the selected cell is removed, the nearest one in its example is selected.
 - A command that's refused, or that changes nothing, takes no undo.
-- Leaving asks first only if the table, the starting table, the rows or the steps differ from what the workshop opened with.
+- Leaving asks first exactly if the table, the starting table, the rows or the steps differ from what the workshop opened with.
 - A name loses the spaces at its ends. A character that it can't have, or a 19th, is refused as it's typed. Names may repeat.
 
 ### The menu
